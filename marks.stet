@@ -1,0 +1,21 @@
+// The tie rule, and a quick way to count the scores that beat a given one.
+
+// A score that the item at this index might get.
+pub data Mark<Score> { score: Score, index: Int }
+
+// The tie rule: a higher score is ahead, and of two equal scores, that of the item listed first.
+pub fn is_ahead<Score: Ordered>(a: Mark<Score>, b: Mark<Score>) -> Bool {
+  a.score > b.score or (a.score == b.score and a.index < b.index)
+}
+
+// Marks in order, from the one that's furthest ahead.
+pub type SortedMarks<Score> { marks: List<Mark<Score>> }
+
+pub fn SortedMarks.of<Score: Ordered>(take marks: List<Mark<Score>>) -> SortedMarks<Score> {
+  marks.sort_with(is_ahead)
+  SortedMarks { marks }
+}
+
+pub fn SortedMarks.count_ahead_of<Score: Ordered>(self, mark: Mark<Score>) -> Int {
+  @marks.partition_point(other => is_ahead(other, mark))
+}

@@ -1,0 +1,61 @@
+// Each item's id is its index.
+fn items_of<Score: Copy + Owned>(bounds: [(Score, Score)]) -> List<Item<Int, Score>> {
+  List.filled_by(bounds.size, id => Item { id, low: bounds[id].0, high: bounds[id].1 })
+}
+
+fn ranges<Score: Ordered + Copy + Owned>(bounds: [(Score, Score)]) -> List<(Int, Int)> {
+  rank(items_of(bounds)).standings.map(standing => (standing.best, standing.worst))
+}
+
+test "bounds that don't overlap settle every rank" {
+  expect ranges([(1, 2), (7, 9), (4, 5)]) == [(3, 3), (1, 1), (2, 2)]
+}
+
+test "an item can finish on either side of those that it overlaps" {
+  expect ranges([(0, 4), (3, 7), (6, 9)]) == [(2, 3), (1, 3), (1, 2)]
+}
+
+test "a tie goes to the item that is listed first" {
+  expect ranges([(5, 5), (5, 5), (5, 5)]) == [(1, 1), (2, 2), (3, 3)]
+  expect ranges([(5, 9), (0, 5)]) == [(1, 1), (2, 2)]
+  expect ranges([(0, 5), (5, 9)]) == [(1, 2), (1, 2)]
+}
+
+test "there may be one item, or none" {
+  expect ranges([(0, 9)]) == [(1, 1)]
+  expect ranges(List<(Int, Int)>()).is_empty()
+}
+
+test "a standing has its item's id and index, even if ids repeat" {
+  items = [Item { id: "ann", low: 1, high: 2 }, Item { id: "ann", low: 3, high: 4 }]
+  expect rank(items).standings.map(it => (it.id, it.index, it.best))
+    == [("ann", 0, 2), ("ann", 1, 1)]
+}
+
+test "bounds may be as wide as their type" {
+  expect ranges([(Int.min_value(), Int.max_value()), (0, 0)]) == [(1, 2), (1, 2)]
+  expect ranges([(-F64.infinity(), F64.infinity()), (0.5, 0.5)]) == [(1, 2), (1, 2)]
+}
+
+test "the two zeros of a float are a tie" {
+  expect ranges([(-0.0, -0.0), (0.0, 0.0), (0.0, -0.0)]) == [(1, 1), (2, 2), (3, 3)]
+}
+
+test "a tuple as a score breaks ties by its second part" {
+  expect ranges([((9, 1), (9, 2)), ((9, 3), (12, 0))]) == [(2, 2), (1, 1)]
+}
+
+test "the first item with crossed bounds is refused" {
+  expect ranges([(1, 2), (4, 3), (9, 0)]) fails InvalidBounds { index: 1 }
+  expect "{InvalidBounds { index: 1 }}".starts_with("the item at index 1 has a low bound above")
+}
+
+test "a NaN is refused, even inside a tuple" {
+  nan = 0.0 / 0.0
+  expect ranges([(0.0, 1.0), each((nan, 1.0), (0.0, nan), (nan, nan))]) fails InvalidBounds {
+    index: 1,
+  }
+
+  expect ranges([((1, nan), (2, 0.0))]) fails InvalidBounds { index: 0 }
+  expect ranges([((1, 0.0), (2, nan))]) fails InvalidBounds { index: 0 }
+}
