@@ -11,8 +11,11 @@ import ./marks { Mark, SortedMarks, is_ahead }
 // label, which is copied to the item's Standing.
 pub data Item<Id, Score> { id: Id, low: Score, high: Score }
 
+// Whether an item makes the top places: whatever happens, never, or depending on the final scores.
+pub type Verdict = certainly_in | certainly_out | undecided
+
 // Where one item can finish. The index is its position in the list that was ranked.
-pub data Standing<Id> { id: Id, index: Int, best: Int, worst: Int }
+pub data Standing<Id> { id: Id, index: Int, best: Int, worst: Int, verdict: Verdict }
 
 // The item at this index has a low bound above its high one, or a bound that is NaN.
 pub data InvalidBounds { index: Int }
@@ -24,10 +27,11 @@ InvalidBounds is Shown {
 }
 
 // The standings are in the order that the items were given.
-pub type Ranking<Id> { pub readonly standings: List<Standing<Id>> }
+pub type Ranking<Id> { pub readonly places: Size, pub readonly standings: List<Standing<Id>> }
 
-// Works out the best and the worst rank of each item, in O(n log n) time.
-pub fn rank<Id: Copy, Score: Ordered + Copy>(items: [Item<Id, Score>]) -> Ranking<Id>
+// Works out the best and the worst rank of each item, and whether it makes the top `places`. It
+// takes O(n log n) time.
+pub fn rank<Id: Copy, Score: Ordered + Copy>(items: [Item<Id, Score>], places: Size) -> Ranking<Id>
     fails InvalidBounds {
   if items.find_where(item => not item.has_valid_bounds()) is some(index) {
     fail InvalidBounds { index }
@@ -43,10 +47,24 @@ pub fn rank<Id: Copy, Score: Ordered + Copy>(items: [Item<Id, Score>]) -> Rankin
     // way round. Its own high bound is among the highs, but it isn't its own rival.
     best = 1 + lows.count_ahead_of(high)
     worst = 1 + highs.count_ahead_of(low) - Int(is_ahead(high, low))
-    Standing { id: items[index].id, index, best, worst }
+    Standing { id: items[index].id, index, best, worst, verdict: verdict_of(best, worst, places) }
   })
 
-  Ranking { standings }
+  Ranking { places, standings }
+}
+
+// The items that have this verdict, in the order that they were given.
+pub fn Ranking.with_verdict<Id: Copy>(self, verdict: Verdict) -> List<Standing<Id>> {
+  @standings.filter(standing => standing.verdict == verdict)
+}
+
+// Whether it's known who makes the top places. Their order may still be open.
+pub fn Ranking.is_decided(self) -> Bool {
+  @standings.all(standing => standing.verdict != :undecided)
+}
+
+fn verdict_of(best: Int, worst: Int, places: Size) -> Verdict {
+  if worst <= places { :certainly_in } else if best > places { :certainly_out } else { :undecided }
 }
 
 // A NaN isn't equal to itself. Testing for that finds one inside a tuple too, where <= may not

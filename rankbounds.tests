@@ -4,7 +4,7 @@ fn items_of<Score: Copy + Owned>(bounds: [(Score, Score)]) -> List<Item<Int, Sco
 }
 
 fn ranges<Score: Ordered + Copy + Owned>(bounds: [(Score, Score)]) -> List<(Int, Int)> {
-  rank(items_of(bounds)).standings.map(standing => (standing.best, standing.worst))
+  rank(items_of(bounds), 1).standings.map(standing => (standing.best, standing.worst))
 }
 
 test "bounds that don't overlap settle every rank" {
@@ -28,7 +28,7 @@ test "there may be one item, or none" {
 
 test "a standing has its item's id and index, even if ids repeat" {
   items = [Item { id: "ann", low: 1, high: 2 }, Item { id: "ann", low: 3, high: 4 }]
-  expect rank(items).standings.map(it => (it.id, it.index, it.best))
+  expect rank(items, 1).standings.map(it => (it.id, it.index, it.best))
     == [("ann", 0, 2), ("ann", 1, 1)]
 }
 
@@ -58,4 +58,30 @@ test "a NaN is refused, even inside a tuple" {
 
   expect ranges([((1, nan), (2, 0.0))]) fails InvalidBounds { index: 0 }
   expect ranges([((1, 0.0), (2, nan))]) fails InvalidBounds { index: 0 }
+}
+
+fn ids(standings: [Standing<Int>]) -> List<Int> { standings.map(standing => standing.id) }
+
+test "items are sorted into in, out and undecided" {
+  ranking = rank(items_of([(40, 60), (0, 10), (90, 99), (50, 70)]), 2)
+  expect ids(ranking.with_verdict(:certainly_in)) == [2]
+  expect ids(ranking.with_verdict(:undecided)) == [0, 3]
+  expect ids(ranking.with_verdict(:certainly_out)) == [1]
+  expect not ranking.is_decided()
+}
+
+test "the top places can be decided while their order isn't" {
+  expect rank(items_of([(40, 60), (0, 10), (50, 70)]), 2).is_decided()
+}
+
+test "a tie for the last place that matters goes to the item that is listed first" {
+  ranking = rank(items_of([(5, 5), (5, 5), (9, 9)]), 2)
+  expect ids(ranking.with_verdict(:certainly_in)) == [0, 2]
+  expect ids(ranking.with_verdict(:certainly_out)) == [1]
+}
+
+test "with no places everyone is out, and with enough everyone is in" {
+  items = items_of([(0, 9), (0, 9)])
+  expect ids(rank(items, 0).with_verdict(:certainly_out)) == [0, 1]
+  expect ids(rank(items, each(2, 3, 1 << 56)).with_verdict(:certainly_in)) == [0, 1]
 }

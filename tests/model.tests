@@ -1,6 +1,6 @@
 // Compares the package with a model that plays out every way the scores could end.
 
-import rankbounds { Item, rank }
+import rankbounds { Item, Verdict, rank }
 
 // With so few scores, most contests have ties.
 type Score = Int where 0 <= it <= 4
@@ -40,7 +40,7 @@ fn endings(items: Contest) -> List<List<Int>> {
 }
 
 fn check_ranges(items: Contest, all_ranks: [List<Int>]) {
-  standings = rank(items).standings
+  standings = rank(items, 1).standings
   expect standings.size == items.size
   for index, standing in standings {
     reached = all_ranks.map(ranks => ranks[index])
@@ -49,9 +49,31 @@ fn check_ranges(items: Contest, all_ranks: [List<Int>]) {
   }
 }
 
+fn check_verdicts(items: Contest, places: Size, all_ranks: [List<Int>]) {
+  ranking = rank(items, places)
+  expected = items.map(item => {
+    times_in = all_ranks.count(ranks => ranks[item.id] <= places)
+    if times_in == all_ranks.size {
+      Verdict.certainly_in
+    } else if times_in == 0 {
+      :certainly_out
+    } else {
+      :undecided
+    }
+  })
+
+  expect ranking.standings.map(standing => standing.verdict) == expected
+  expect ranking.is_decided() == not expected.has(:undecided)
+  for verdict in Verdict.all {
+    expect ranking.with_verdict(verdict).map(standing => standing.id)
+      == items.map(item => item.id).filter(id => expected[id] == verdict)
+  }
+}
+
 fn check_contest(items: Contest) {
   all_ranks = endings(items)
   check_ranges(items, all_ranks)
+  for places in 0..=items.size + 1 { check_verdicts(items, places, all_ranks) }
 }
 
 test "every contest of up to four items and three scores agrees with the model" {
@@ -60,3 +82,25 @@ test "every contest of up to four items and three scores agrees with the model" 
 }
 
 test "a generated contest agrees with the model" (pairs: Pairs) { check_contest(contest_of(pairs)) }
+
+type Narrowing = raise_low(u8) | lower_high(u8)
+
+test "narrowing bounds never takes back a verdict" (
+  pairs: Pairs,
+  places: Score,
+  steps: List<Narrowing>,
+) {
+  var items = contest_of(pairs)
+  if items.is_empty() { return }
+  for step in steps {
+    before = rank(items, places).standings
+    (:raise_low(pick) | :lower_high(pick)) = step
+    edit item = items[Int(pick) % items.size]
+    if item.low == item.high { continue }
+    if step is :raise_low(_) { item.low += 1 } else { item.high -= 1 }
+    for index, after in rank(items, places).standings {
+      expect before[index].best <= after.best and after.worst <= before[index].worst
+      expect before[index].verdict == :undecided or after.verdict == before[index].verdict
+    }
+  }
+}
