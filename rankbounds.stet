@@ -63,6 +63,23 @@ pub fn Ranking.is_decided(self) -> Bool {
   @standings.all(standing => standing.verdict != :undecided)
 }
 
+// Splits the items into as many tiers as it can, top tier first, so that each item is sure to
+// finish ahead of all those in later tiers. A tier is listed by best rank, and then as the items
+// were given.
+pub fn Ranking.tiers<Id: Copy>(self) -> List<List<Standing<Id>>> {
+  var by_best = copy @standings
+  by_best.sort_by_int(standing => standing.best)
+
+  var tiers = List<List<Standing<Id>>>(), worst_so_far = 0
+  for standing in take by_best {
+    if standing.best > worst_so_far { tiers.push([]) }
+    worst_so_far = max(worst_so_far, standing.worst)
+    tiers[tiers.size - 1].push(standing)
+  }
+
+  tiers
+}
+
 fn verdict_of(best: Int, worst: Int, places: Size) -> Verdict {
   if worst <= places { :certainly_in } else if best > places { :certainly_out } else { :undecided }
 }

@@ -85,3 +85,24 @@ test "with no places everyone is out, and with enough everyone is in" {
   expect ids(rank(items, 0).with_verdict(:certainly_out)) == [0, 1]
   expect ids(rank(items, each(2, 3, 1 << 56)).with_verdict(:certainly_in)) == [0, 1]
 }
+
+fn tier_ids(bounds: [(Int, Int)]) -> List<List<Int>> { rank(items_of(bounds), 1).tiers().map(ids) }
+
+test "tiers come from the top down" {
+  expect tier_ids([(40, 60), (0, 10), (90, 99), (50, 70)]) == [[2], [0, 3], [1]]
+}
+
+test "a chain of overlaps is one tier, though its ends are in a settled order" {
+  expect tier_ids([(0, 4), (3, 7), (6, 9)]) == [[1, 2, 0]]
+}
+
+test "one wide item joins the tiers that it spans" {
+  expect tier_ids([(9, 9), (5, 5), (1, 1), (0, 10)]) == [[0, 3, 1, 2]]
+}
+
+test "the tie rule settles tiers too" {
+  expect tier_ids([(5, 5), (5, 5), (0, 5)]) == [[0], [1], [2]]
+  expect tier_ids([(0, 5), (5, 5), (5, 5)]) == [[0, 1, 2]]
+}
+
+test "no items make no tiers" { expect tier_ids([]).is_empty() }

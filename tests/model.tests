@@ -70,9 +70,26 @@ fn check_verdicts(items: Contest, places: Size, all_ranks: [List<Int>]) {
   }
 }
 
+// A tier ends at each place down to which every ending has the same items.
+fn check_tiers(items: Contest, all_ranks: [List<Int>]) {
+  var expected = List<List<Int>>(), start = 0
+  for end in 1..=items.size {
+    tops = all_ranks.map(ranks => ranks.map(place => place <= end))
+    if tops.all(top => top == tops[0]) {
+      expected.push(items.map(item => item.id).filter(id => start < all_ranks[0][id] <= end))
+      start = end
+    }
+  }
+
+  tiers = rank(items, 1).tiers()
+  expect tiers.map(tier => tier.map(standing => standing.id).sorted()) == expected
+  expect tiers.all(tier => tier.map(standing => (standing.best, standing.index)).is_sorted())
+}
+
 fn check_contest(items: Contest) {
   all_ranks = endings(items)
   check_ranges(items, all_ranks)
+  check_tiers(items, all_ranks)
   for places in 0..=items.size + 1 { check_verdicts(items, places, all_ranks) }
 }
 
