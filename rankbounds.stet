@@ -14,8 +14,15 @@ pub data Item<Id, Score> { id: Id, low: Score, high: Score }
 // Whether an item makes the top places: whatever happens, never, or depending on the final scores.
 pub type Verdict = certainly_in | certainly_out | undecided
 
-// Where one item can finish. The index is its position in the list that was ranked.
-pub data Standing<Id> { id: Id, index: Int, best: Int, worst: Int, verdict: Verdict }
+// Where one item can finish.
+pub data Standing<Id> {
+  id: Id,
+  index: Size,  // The item's position in the list that was ranked.
+  best: Size,
+  worst: Size,
+  verdict: Verdict,
+  is_exact: Bool,  // Its bounds are equal, so there's nothing left to measure.
+}
 
 // The item at this index has a low bound above its high one, or a bound that is NaN.
 pub data InvalidBounds { index: Int }
@@ -47,7 +54,8 @@ pub fn rank<Id: Copy, Score: Ordered + Copy>(items: [Item<Id, Score>], places: S
     // way round. Its own high bound is among the highs, but it isn't its own rival.
     best = 1 + lows.count_ahead_of(high)
     worst = 1 + highs.count_ahead_of(low) - Int(is_ahead(high, low))
-    Standing { id: items[index].id, index, best, worst, verdict: verdict_of(best, worst, places) }
+    verdict = verdict_of(best, worst, places)
+    Standing { id: items[index].id, index, best, worst, verdict, is_exact: low.score == high.score }
   })
 
   Ranking { places, standings }
@@ -80,7 +88,22 @@ pub fn Ranking.tiers<Id: Copy>(self) -> List<List<Standing<Id>>> {
   tiers
 }
 
-fn verdict_of(best: Int, worst: Int, places: Size) -> Verdict {
+// The undecided items that aren't exact yet, starting with the one that's most worth measuring.
+// Those furthest from a verdict come first, then those with fewer possible ranks, then those listed
+// first.
+pub fn Ranking.worth_measuring<Id: Copy>(self) -> List<Standing<Id>> {
+  var open = @standings.filter(standing => standing.verdict == :undecided and not standing.is_exact)
+  open.sort_by(standing => (-standing.distance_to_verdict(@places), standing.worst - standing.best))
+  open
+}
+
+// How many ranks an undecided item's range has to lose, at its nearer end, to clear the cut-off. If
+// that's few, measuring other items may well settle this one for free.
+fn Standing.distance_to_verdict(self, places: Size) -> Int {
+  min(places + 1 - @best, @worst - places)
+}
+
+fn verdict_of(best: Size, worst: Size, places: Size) -> Verdict {
   if worst <= places { :certainly_in } else if best > places { :certainly_out } else { :undecided }
 }
 

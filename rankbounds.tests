@@ -106,3 +106,26 @@ test "the tie rule settles tiers too" {
 }
 
 test "no items make no tiers" { expect tier_ids([]).is_empty() }
+
+fn to_measure(bounds: [(Int, Int)], places: Size) -> List<Int> {
+  ids(rank(items_of(bounds), places).worth_measuring())
+}
+
+test "the item that is furthest from a verdict is measured first" {
+  // The ranges are 1 to 3, 2 to 4, 1 to 4 and 1 to 4. Only the last two are two ranks from a
+  // verdict.
+  expect to_measure([(6, 9), (0, 4), (3, 7), (1, 8)], 2) == [2, 3, 0, 1]
+}
+
+test "at the same distance, the item with fewer possible ranks is measured first" {
+  expect to_measure([(0, 9), (6, 8), (1, 2)], 1) == [1, 0]
+}
+
+test "an exact item isn't worth measuring, even if it's undecided" {
+  expect rank(items_of([(5, 5), (0, 9)]), 1).with_verdict(:undecided).size == 2
+  expect to_measure([(5, 5), (0, 9)], 1) == [1]
+}
+
+test "a decided item isn't worth measuring, however wide it is" {
+  expect to_measure([(10, 1000), (0, 5), (3, 8), (-1000, -1)], 2) == [1, 2]
+}

@@ -86,11 +86,37 @@ fn check_tiers(items: Contest, all_ranks: [List<Int>]) {
   expect tiers.all(tier => tier.map(standing => (standing.best, standing.index)).is_sorted())
 }
 
+fn check_measuring(items: Contest, places: Size) {
+  ranking = rank(items, places)
+  advised = ranking.worth_measuring().map(standing => standing.id)
+  undecided = ranking.with_verdict(:undecided).map(standing => standing.id)
+  expect advised.sorted() == undecided.filter(id => items[id].low < items[id].high)
+  expect advised.is_empty() == ranking.is_decided()
+
+  // Measuring the advised items settles every verdict, and measuring the rest changes none.
+  for starts_high in [false, true] {
+    expect rank(measured(items, id => advised.has(id), starts_high), places).is_decided()
+    others = rank(measured(items, id => not advised.has(id), starts_high), places)
+    expect others.standings.map(it => it.verdict) == ranking.standings.map(it => it.verdict)
+  }
+}
+
+// Makes the chosen items exact, at their high and low bounds in turn.
+fn measured(items: Contest, is_chosen: fn(Int) -> Bool, starts_high: Bool) -> Contest {
+  items.map(item => {
+    score = if (item.id % 2 == 0) == starts_high { item.high } else { item.low }
+    if is_chosen(item.id) { Item { id: item.id, low: score, high: score } } else { item }
+  })
+}
+
 fn check_contest(items: Contest) {
   all_ranks = endings(items)
   check_ranges(items, all_ranks)
   check_tiers(items, all_ranks)
-  for places in 0..=items.size + 1 { check_verdicts(items, places, all_ranks) }
+  for places in 0..=items.size + 1 {
+    check_verdicts(items, places, all_ranks)
+    check_measuring(items, places)
+  }
 }
 
 test "every contest of up to four items and three scores agrees with the model" {
