@@ -1,0 +1,56 @@
+// Ranks a million items in three shapes, and checks a sample of the ranges by plain counting.
+import random
+import rankbounds { Item, rank }
+
+const count = 1_000_000
+const places = 1000
+
+// Counts the rivals whose score would beat this one.
+fn rank_against(
+  items: [Item<Int, Int>],
+  index: Int,
+  score: Int,
+  rival_score: fn(Item<Int, Int>) -> Int,
+) -> Int {
+  1 + items.count(rival => {
+    other = rival_score(rival)
+    rival.id != index and (other > score or (other == score and rival.id < index))
+  })
+}
+
+fn check(shape: Str, items: [Item<Int, Int>]) {
+  start = Clock.monotonic()
+  ranking = rank(items, places)
+  tiers = ranking.tiers()
+  advised = ranking.worth_measuring()
+  took = Clock.monotonic() - start
+  Console.print("{shape}: {tiers.size} tiers and {advised.size} to measure, in {took}")
+
+  if tiers.sum(tier => tier.size) != count { panic("{shape}: the tiers don't hold every item") }
+  if advised.is_empty() != ranking.is_decided() {
+    panic("{shape}: the advice doesn't fit the verdicts")
+  }
+
+  for index in 0..count by 9973 {
+    best = rank_against(items, index, items[index].high, rival => rival.low)
+    worst = rank_against(items, index, items[index].low, rival => rival.high)
+    standing = ranking.standings[index]
+    if (standing.best, standing.worst) != (best, worst) { panic("{shape}: item {index} is wrong") }
+  }
+}
+
+fn main() {
+  var rng = random.new(1)
+  check("scattered", List.filled_by(count, id => {
+    low = rng.below(1_000_000_000)
+    Item<Int, Int> { id, low, high: low + rng.below(5000) }
+  }))
+
+  check("all open", List.filled_by(count, id => Item<Int, Int> {
+    id,
+    low: rng.below(100),
+    high: 100 + rng.below(100),
+  }))
+
+  check("all tied", List.filled_by(count, id => Item<Int, Int> { id, low: 7, high: 7 }))
+}
