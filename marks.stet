@@ -9,13 +9,25 @@ pub fn is_ahead<Score: Ordered>(a: Mark<Score>, b: Mark<Score>) -> Bool {
 }
 
 // Marks in order, from the one that's furthest ahead.
-pub type SortedMarks<Score> { marks: List<Mark<Score>> }
+pub type SortedMarks<Score: Ordered> { pub readonly marks: List<Mark<Score>> }
+  claim every mark in @marks { mark.score == mark.score }
+  claim @marks.sorted((a, b) => is_ahead(a, b))
 
 pub fn SortedMarks.of<Score: Ordered>(take marks: List<Mark<Score>>) -> SortedMarks<Score> {
+  // A NaN has no place in an order.
+  proved require every mark in marks { mark.score == mark.score }
+  claim is_permutation(result.marks, old marks)
+
   marks.sort_with(is_ahead)
   SortedMarks { marks }
 }
 
 pub fn SortedMarks.count_ahead_of<Score: Ordered>(self, mark: Mark<Score>) -> Int {
-  @marks.partition_point(other => is_ahead(other, mark))
+  claim result == @marks.count(other => is_ahead(other, mark))
+
+  prove @marks.is_partitioned(other => is_ahead(other, mark))
+  count = @marks.partition_point(other => is_ahead(other, mark))
+  prove @marks[..count].count(other => is_ahead(other, mark)) == count
+  prove @marks[count..].count(other => is_ahead(other, mark)) == 0
+  count
 }

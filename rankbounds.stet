@@ -5,6 +5,8 @@
 
 pub module
 
+part meaning, lemmas
+
 import ./marks { Mark, SortedMarks, is_ahead }
 
 // Something to rank, whose final score will be from low to high, both included. The id is only a
@@ -40,23 +42,53 @@ pub type Ranking<Id> { pub readonly places: Size, pub readonly standings: List<S
 // takes O(n log n) time.
 pub fn rank<Id: Copy, Score: Ordered + Copy>(items: [Item<Id, Score>], places: Size) -> Ranking<Id>
     fails InvalidBounds {
+  claim fails == not bounds_are_valid(items)
+  claim if succeeds {
+    result.places == places and result.standings.size == items.size
+  }
+
+  // Whatever the scores turn out to be, each item's rank is in its range.
+  claim if succeeds {
+    every scores: List<Score> {
+      if is_outcome(items, scores) {
+        every index, standing in result.standings {
+          standing.best <= rank_of(scores, index) <= standing.worst
+        }
+      }
+    }
+  }
+
+  // Both ends of each range are reached, by scores that are within the bounds.
+  claim if succeeds {
+    every index, standing in result.standings {
+      is_outcome(items, best_case(items, index))
+        and standing.best == rank_of(best_case(items, index), index)
+        and is_outcome(items, worst_case(items, index))
+        and standing.worst == rank_of(worst_case(items, index), index)
+    }
+  }
+
   if items.find_where(item => not item.has_valid_bounds()) is some(index) {
     fail InvalidBounds { index }
   }
 
-  lows = SortedMarks.of(List.filled_by(items.size, index => low_mark(items, index)))
-  highs = SortedMarks.of(List.filled_by(items.size, index => high_mark(items, index)))
+  ranges = rank_ranges(items)
   standings = List.filled_by(items.size, index => {
-    low = low_mark(items, index)
-    high = high_mark(items, index)
-
-    // An item does best at its high bound with its rivals at their low ones, and worst the other
-    // way round. Its own high bound is among the highs, but it isn't its own rival.
-    best = 1 + lows.count_ahead_of(high)
-    worst = 1 + highs.count_ahead_of(low) - Int(is_ahead(high, low))
+    item = items[index]
+    (best, worst) = ranges[index]
     verdict = verdict_of(best, worst, places)
-    Standing { id: items[index].id, index, best, worst, verdict, is_exact: low.score == high.score }
+    Standing { id: item.id, index, best, worst, verdict, is_exact: item.low == item.high }
   })
+
+  prove every scores: List<Score> {
+    if is_outcome(items, scores) {
+      every index, standing in standings {
+        standing.best <= rank_of(scores, index) <= standing.worst
+      }
+    }
+  } by {
+    cases_are_extremes(items, scores)
+  }
 
   Ranking { places, standings }
 }
@@ -113,10 +145,42 @@ fn Item.has_valid_bounds<Id, Score: Ordered>(self) -> Bool {
   @low <= @high and @low == @low and @high == @high
 }
 
-fn low_mark<Id, Score: Copy>(items: [Item<Id, Score>], index: Int) -> Mark<Score> {
-  Mark { score: items[index].low, index }
-}
+// Each item's best and worst rank. An item does best at its high bound with its rivals at their low
+// ones, and worst the other way round.
+fn rank_ranges<Id, Score: Ordered + Copy>(items: [Item<Id, Score>]) -> List<(Size, Size)> {
+  proved require bounds_are_valid(items)
+  claim result.size == items.size
+  claim every index, (best, worst) in result {
+    best == rank_of(best_case(items, index), index)
+      and worst == rank_of(worst_case(items, index), index)
+  }
 
-fn high_mark<Id, Score: Copy>(items: [Item<Id, Score>], index: Int) -> Mark<Score> {
-  Mark { score: items[index].high, index }
+  lows = List.filled_by(items.size, index => Mark { score: items[index].low, index })
+  highs = List.filled_by(items.size, index => Mark { score: items[index].high, index })
+  sorted_lows = SortedMarks.of(lows)
+  sorted_highs = SortedMarks.of(highs)
+
+  var ranges = List<(Size, Size)>()
+  for index in 0..items.size {
+    invariant ranges.size == index
+    invariant every at, (best, worst) in ranges {
+      best == rank_of(best_case(items, at), at) and worst == rank_of(worst_case(items, at), at)
+    }
+
+    best = 1 + sorted_lows.count_ahead_of(highs[index])
+
+    // An item's own high bound is among the highs, but it isn't its own rival.
+    worst = 1 + sorted_highs.count_ahead_of(lows[index]) - Int(is_ahead(highs[index], lows[index]))
+    proof counting_gives_rank(best_case(items, index), lows, sorted_lows.marks, index, highs[index])
+    proof counting_gives_rank(
+      worst_case(items, index),
+      highs,
+      sorted_highs.marks,
+      index,
+      lows[index],
+    )
+    ranges.push((best, worst))
+  }
+
+  ranges
 }

@@ -1,0 +1,39 @@
+// What a rank means. The claims are written in these terms, which share no code with the package.
+
+part of rankbounds
+
+// The rank that an item gets once all the scores are known, by the tie rule.
+pub spec fn rank_of<Score: Ordered>(scores: [Score], index: Int) -> Int {
+  require 0 <= index < scores.size
+
+  1 + range_list(0, scores.size).count(
+    other => scores[other] > scores[index] or (scores[other] == scores[index] and other < index)
+  )
+}
+
+// Whether these could be the items' final scores.
+pub spec fn is_outcome<Id, Score: Ordered>(items: [Item<Id, Score>], scores: [Score]) -> Bool {
+  scores.size == items.size
+    and every index, item in items { item.low <= scores[index] <= item.high }
+}
+
+// Whether each item's bounds are in order, and free of NaN.
+pub spec fn bounds_are_valid<Id, Score: Ordered>(items: [Item<Id, Score>]) -> Bool {
+  every item in items {
+    item.low <= item.high and item.low == item.low and item.high == item.high
+  }
+}
+
+// The scores if one item gets its high bound, and the rest their low ones.
+pub spec fn best_case<Id, Score>(items: [Item<Id, Score>], index: Int) -> [Score] {
+  require 0 <= index < items.size
+
+  items.map(item => item.low).with_item_at(index, items[index].high)
+}
+
+// The scores if one item gets its low bound, and the rest their high ones.
+pub spec fn worst_case<Id, Score>(items: [Item<Id, Score>], index: Int) -> [Score] {
+  require 0 <= index < items.size
+
+  items.map(item => item.high).with_item_at(index, items[index].low)
+}
