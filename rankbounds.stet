@@ -47,6 +47,14 @@ pub fn rank<Id: Copy, Score: Ordered + Copy>(items: [Item<Id, Score>], places: S
     result.places == places and result.standings.size == items.size
   }
 
+  claim if succeeds {
+    every index, standing in result.standings {
+      standing.index == index
+        and identical(standing.id, items[index].id)
+        and standing.is_exact == (items[index].low == items[index].high)
+    }
+  }
+
   // Whatever the scores turn out to be, each item's rank is in its range.
   claim if succeeds {
     every scores: List<Score> {
@@ -65,6 +73,23 @@ pub fn rank<Id: Copy, Score: Ordered + Copy>(items: [Item<Id, Score>], places: S
         and standing.best == rank_of(best_case(items, index), index)
         and is_outcome(items, worst_case(items, index))
         and standing.worst == rank_of(worst_case(items, index), index)
+    }
+  }
+
+  // A certain verdict holds in every outcome, and an undecided item can really go either way.
+  claim if succeeds {
+    every index, standing in result.standings {
+      match standing.verdict {
+        :certainly_in => every scores: List<Score> {
+          if is_outcome(items, scores) { rank_of(scores, index) <= places }
+        }
+        :certainly_out => every scores: List<Score> {
+          if is_outcome(items, scores) { rank_of(scores, index) > places }
+        }
+        :undecided => rank_of(best_case(items, index), index)
+          <= places
+          < rank_of(worst_case(items, index), index)
+      }
     }
   }
 
