@@ -37,3 +37,14 @@ pub spec fn worst_case<Id, Score>(items: [Item<Id, Score>], index: Int) -> [Scor
 
   items.map(item => item.high).with_item_at(index, items[index].low)
 }
+
+// Whether every item's worst rank is above the best rank of every item in a later tier.
+pub spec fn are_in_settled_order<Id>(tiers: [List<Standing<Id>>]) -> Bool {
+  every later in 0..tiers.size {
+    every earlier in 0..later {
+      every above in tiers[earlier] {
+        every below in tiers[later] { above.worst < below.best }
+      }
+    }
+  }
+}

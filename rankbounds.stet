@@ -132,12 +132,26 @@ pub fn Ranking.is_decided(self) -> Bool {
 // finish ahead of all those in later tiers. A tier is listed by best rank, and then as the items
 // were given.
 pub fn Ranking.tiers<Id: Copy>(self) -> List<List<Standing<Id>>> {
+  claim is_permutation(result.flat_map(tier => tier), @standings)
+  claim are_in_settled_order(result)
+
   var by_best = copy @standings
   by_best.sort_by_int(standing => standing.best)
 
   var tiers = List<List<Standing<Id>>>(), worst_so_far = 0
-  for standing in take by_best {
-    if standing.best > worst_so_far { tiers.push([]) }
+  spec sorted = by_best
+  for at, standing in take by_best {
+    invariant identical(tiers.flat_map(tier => tier), sorted[..at])
+    invariant are_in_settled_order(tiers)
+    invariant every tier in tiers {
+      every member in tier { member.worst <= worst_so_far }
+    }
+
+    invariant every earlier in 0..tiers.size - 1 {
+      every member in tiers[earlier] { at == sorted.size or member.worst < sorted[at].best }
+    }
+
+    if tiers.is_empty() or standing.best > worst_so_far { tiers.push([]) }
     worst_so_far = max(worst_so_far, standing.worst)
     tiers[tiers.size - 1].push(standing)
   }
@@ -149,6 +163,11 @@ pub fn Ranking.tiers<Id: Copy>(self) -> List<List<Standing<Id>>> {
 // Those furthest from a verdict come first, then those with fewer possible ranks, then those listed
 // first.
 pub fn Ranking.worth_measuring<Id: Copy>(self) -> List<Standing<Id>> {
+  claim is_permutation(
+    result,
+    @standings.filter(it => it.verdict == :undecided and not it.is_exact),
+  )
+
   var open = @standings.filter(standing => standing.verdict == :undecided and not standing.is_exact)
   open.sort_by(standing => (-standing.distance_to_verdict(@places), standing.worst - standing.best))
   open
