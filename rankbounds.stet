@@ -7,6 +7,8 @@ pub module
 
 part meaning, lemmas
 
+must not panic
+
 import ./marks { Mark, SortedMarks, is_ahead }
 
 // Something to rank, whose final score will be from low to high, both included. The id is only a
