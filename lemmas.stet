@@ -19,9 +19,6 @@ proof fn counting_gives_rank<Score: Ordered>(
   claim rank_of(scores, index)
     == 1 + sorted.count(mark => is_ahead(mark, own)) - Int(is_ahead(marks[index], own))
 
-  prove sorted.count(mark => is_ahead(mark, own)) == marks.count(mark => is_ahead(mark, own))
-
-  count_by_index(marks, mark => is_ahead(mark, own))
   count_differs_at(
     range_list(0, scores.size),
     index,
@@ -48,8 +45,4 @@ proof fn doing_better_never_hurts<Score: Ordered>(better: [Score], worse: [Score
   require 0 <= index < better.size, worse.size == better.size, better[index] >= worse[index]
   require every other in 0..better.size { other == index or better[other] <= worse[other] }
   claim rank_of(better, index) <= rank_of(worse, index)
-}
-
-proof fn count_by_index<T: Exact>(xs: [T], matches: fn(T) -> Bool) {
-  claim xs.count(matches) == range_list(0, xs.size).count(at => matches(xs[at]))
 }

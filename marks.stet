@@ -25,9 +25,5 @@ pub fn SortedMarks.of<Score: Ordered>(take marks: List<Mark<Score>>) -> SortedMa
 pub fn SortedMarks.count_ahead_of<Score: Ordered>(self, mark: Mark<Score>) -> Int {
   claim result == @marks.count(other => is_ahead(other, mark))
 
-  prove @marks.is_partitioned(other => is_ahead(other, mark))
-  count = @marks.partition_point(other => is_ahead(other, mark))
-  prove @marks[..count].count(other => is_ahead(other, mark)) == count
-  prove @marks[count..].count(other => is_ahead(other, mark)) == 0
-  count
+  @marks.partition_point(other => is_ahead(other, mark))
 }

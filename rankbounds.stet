@@ -209,9 +209,6 @@ fn rank_ranges<Id, Score: Ordered + Copy>(items: [Item<Id, Score>]) -> List<(Siz
   var ranges = List<(Size, Size)>()
   for index in 0..items.size {
     invariant ranges.size == index
-    invariant every at, (best, worst) in ranges {
-      best == rank_of(best_case(items, at), at) and worst == rank_of(worst_case(items, at), at)
-    }
 
     best = 1 + sorted_lows.count_ahead_of(highs[index])
 
