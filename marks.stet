@@ -22,7 +22,10 @@ pub fn SortedMarks.of<Score: Ordered>(take marks: List<Mark<Score>>) -> SortedMa
   SortedMarks { marks }
 }
 
-pub fn SortedMarks.count_ahead_of<Score: Ordered>(self, mark: Mark<Score>) -> Int {
+pub fn SortedMarks.count_ahead_of<Score: Ordered>(self, mark: Mark<Score>) -> Size {
+  // This follows from the next claim, but it's simple enough to remove the callers' guards. Without
+  // it, the package's `must not panic` stops the release of a program that imports it.
+  claim result <= @marks.size
   claim result == @marks.count(other => is_ahead(other, mark))
 
   @marks.partition_point(other => is_ahead(other, mark))

@@ -45,6 +45,14 @@ test "a tuple as a score breaks ties by its second part" {
   expect ranges([((9, 1), (9, 2)), ((9, 3), (12, 0))]) == [(2, 2), (1, 1)]
 }
 
+type Points = Decimal(2)
+
+test "a score may be a Decimal or a Duration" {
+  points: List<(Points, Points)> = [(9.25, 9.50), (9.51, 9.75)]
+  expect ranges(points) == [(2, 2), (1, 1)]
+  expect ranges([(1s, 3s), (2s, 2s)]) == [(1, 2), (1, 2)]
+}
+
 test "the first item with crossed bounds is refused" {
   expect ranges([(1, 2), (4, 3), (9, 0)]) fails InvalidBounds { index: 1 }
   expect "{InvalidBounds { index: 1 }}".starts_with("the item at index 1 has a low bound above")
