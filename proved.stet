@@ -23,6 +23,7 @@ spec fn only_sharpened(before: Ranking<Text>, after: Ranking<Text>) -> Bool {
   }
 }
 
+// A law about two calls goes on a function that makes them.
 fn rank_twice<Score: Ordered + Copy>(
   before: [Item<Text, Score>],
   after: [Item<Text, Score>],
