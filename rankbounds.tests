@@ -125,8 +125,29 @@ test "the item that is furthest from a verdict is measured first" {
   expect to_measure([(6, 9), (0, 4), (3, 7), (1, 8)], 2) == [2, 3, 0, 1]
 }
 
+// The advice for two items, ranked among exact rivals that score 10, 20 and so on up to 1000.
+fn to_measure_among_rivals(first: (Int, Int), second: (Int, Int), places: Size) -> List<Int> {
+  var bounds: List<(Int, Int)> = [first, second]
+  for score in 10..=1000 by 10 { bounds.push((score, score)) }
+  to_measure(bounds, places)
+}
+
+test "one more rank of distance counts, however far from a verdict both items are" {
+  // The ranges are 21 to 82 and 20 to 83, which are 30 and 31 ranks from a verdict.
+  expect to_measure_among_rivals((205, 805), (195, 815), places: 50) == [1, 0]
+}
+
 test "at the same distance, the item with fewer possible ranks is measured first" {
   expect to_measure([(0, 9), (6, 8), (1, 2)], 1) == [1, 0]
+
+  // The ranges are 21 to 53 and 41 to 53, so only their best ranks tell them apart.
+  expect to_measure_among_rivals((495, 805), (495, 605), places: 50) == [1, 0]
+}
+
+test "at the same distance and with as many ranks, the item listed first is measured first" {
+  // The ranges are 48 to 60 and 41 to 53.
+  expect to_measure_among_rivals((425, 535), (495, 605), places: 50) == [0, 1]
+  expect to_measure_among_rivals((495, 605), (425, 535), places: 50) == [0, 1]
 }
 
 test "an exact item isn't worth measuring, even if it's undecided" {

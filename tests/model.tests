@@ -1,5 +1,6 @@
 // Compares the package with a model that plays out every way the scores could end.
 
+import random
 import rankbounds { Item, Verdict, rank }
 
 // With so few scores, most contests have ties.
@@ -86,6 +87,25 @@ fn check_tiers(items: Contest, all_ranks: [List<Int>]) {
   expect tiers.all(tier => tier.map(standing => (standing.best, standing.index)).is_sorted())
 }
 
+// To get a verdict, a range has to lose all its ranks on one side of the cut-off.
+fn check_advice(items: Contest, places: Size) {
+  ranking = rank(items, places)
+  var expected = List<(Int, Int, Int)>()
+  for id, standing in ranking.standings {
+    var inside = 0, outside = 0
+    for place in standing.best..=standing.worst {
+      if place <= places { inside += 1 } else { outside += 1 }
+    }
+
+    if inside > 0 and outside > 0 and items[id].low < items[id].high {
+      expected.push((-min(inside, outside), inside + outside, id))
+    }
+  }
+
+  expect ranking.worth_measuring().map(standing => standing.id)
+    == expected.sorted().map(((_, _, id)) => id)
+}
+
 fn check_measuring(items: Contest, places: Size) {
   ranking = rank(items, places)
   advised = ranking.worth_measuring().map(standing => standing.id)
@@ -115,6 +135,7 @@ fn check_contest(items: Contest) {
   check_tiers(items, all_ranks)
   for places in 0..=items.size + 1 {
     check_verdicts(items, places, all_ranks)
+    check_advice(items, places)
     check_measuring(items, places)
   }
 }
@@ -125,6 +146,23 @@ test "every contest of up to four items and three scores agrees with the model" 
 }
 
 test "a generated contest agrees with the model" (pairs: Pairs) { check_contest(contest_of(pairs)) }
+
+// Up to 100 items, which is too many to play out. The seed also chooses how often they tie, and how
+// far they overlap.
+fn large_contest(edit rng: random.Rng) -> Contest {
+  spread = 2 << rng.below(10)
+  width = 2 << rng.below(8)
+  List.filled_by(1 + rng.below(100), id => {
+    low = rng.below(spread)
+    Item<Int, Int> { id, low, high: low + rng.below(width) }
+  })
+}
+
+test "a large contest's advice is in order" (seed: u64) {
+  var rng = random.new(seed)
+  items = large_contest(edit rng)
+  check_advice(items, rng.below(items.size + 1))
+}
 
 type Narrowing = raise_low(u8) | lower_high(u8)
 
