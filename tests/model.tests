@@ -34,10 +34,13 @@ fn ranks_of(scores: [Int]) -> List<Int> {
   ranks
 }
 
+fn possible_scores(item: Item<Int, Int>) -> List<Int> {
+  List.filled_by(item.high - item.low + 1, step => item.low + step)
+}
+
 // The items' ranks, for each way that the contest could end.
 fn endings(items: Contest) -> List<List<Int>> {
-  scores = items.map(item => List.filled_by(item.high - item.low + 1, step => item.low + step))
-  combinations(scores).map(ranks_of)
+  combinations(items.map(possible_scores)).map(ranks_of)
 }
 
 fn check_ranges(items: Contest, all_ranks: [List<Int>]) {
@@ -114,19 +117,25 @@ fn check_measuring(items: Contest, places: Size) {
   expect advised.is_empty() == ranking.is_decided()
 
   // Measuring the advised items settles every verdict, and measuring the rest changes none.
-  for starts_high in [false, true] {
-    expect rank(measured(items, id => advised.has(id), starts_high), places).is_decided()
-    others = rank(measured(items, id => not advised.has(id), starts_high), places)
-    expect others.standings.map(it => it.verdict) == ranking.standings.map(it => it.verdict)
+  for measured in measurements(items, id => advised.has(id)) {
+    expect rank(measured, places).is_decided()
+  }
+
+  for measured in measurements(items, id => not advised.has(id)) {
+    expect rank(measured, places).standings.map(it => it.verdict)
+      == ranking.standings.map(it => it.verdict)
   }
 }
 
-// Makes the chosen items exact, at their high and low bounds in turn.
-fn measured(items: Contest, is_chosen: fn(Int) -> Bool, starts_high: Bool) -> Contest {
-  items.map(item => {
-    score = if (item.id % 2 == 0) == starts_high { item.high } else { item.low }
-    if is_chosen(item.id) { Item { id: item.id, low: score, high: score } } else { item }
-  })
+// Every way to make the chosen items exact, at their bounds or between them.
+fn measurements(items: Contest, is_chosen: fn(Int) -> Bool) -> List<Contest> {
+  combinations(items.map(item => {
+    if is_chosen(item.id) {
+      possible_scores(item).map(score => Item { id: item.id, low: score, high: score })
+    } else {
+      [item]
+    }
+  }))
 }
 
 fn check_contest(items: Contest) {
@@ -162,6 +171,21 @@ test "a large contest's advice is in order" (seed: u64) {
   var rng = random.new(seed)
   items = large_contest(edit rng)
   check_advice(items, rng.below(items.size + 1))
+}
+
+test "measuring the advised items decides a large contest" (seed: u64) {
+  var rng = random.new(seed)
+  var items = large_contest(edit rng)
+  places = rng.below(items.size + 1)
+  for standing in rank(items, places).worth_measuring() {
+    edit item = items[standing.index]
+    item.low += rng.below(item.high - item.low + 1)
+    item.high = item.low
+  }
+
+  ranking = rank(items, places)
+  expect ranking.is_decided()
+  expect ranking.with_verdict(:certainly_in).size == places
 }
 
 type Narrowing = raise_low(u8) | lower_high(u8)
