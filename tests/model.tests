@@ -85,6 +85,10 @@ fn check_tiers(items: Contest, all_ranks: [List<Int>]) {
     }
   }
 
+  expect_tiers(items, expected)
+}
+
+fn expect_tiers(items: Contest, expected: [List<Int>]) {
   tiers = rank(items, 1).tiers()
   expect tiers.map(tier => tier.map(standing => standing.id).sorted()) == expected
   expect tiers.all(tier => tier.map(standing => (standing.best, standing.index)).is_sorted())
@@ -186,6 +190,26 @@ test "measuring the advised items decides a large contest" (seed: u64) {
   ranking = rank(items, places)
   expect ranking.is_decided()
   expect ranking.with_verdict(:certainly_in).size == places
+}
+
+// Whether one item beats another, even if it does its worst and the other does its best.
+fn always_beats(a: Item<Int, Int>, b: Item<Int, Int>) -> Bool { (a.low, -a.id) > (b.high, -b.id) }
+
+test "a large contest's tiers end wherever all those above always beat all those below" (
+  seed: u64,
+) {
+  var rng = random.new(seed)
+  items = large_contest(edit rng)
+  order = items.sorted_by(item => -item.low)
+  var expected = List<List<Int>>(), start = 0
+  for end in 1..=order.size {
+    if order[..end].all(above => order[end..].all(below => always_beats(above, below))) {
+      expected.push(order[start..end].map(item => item.id).sorted())
+      start = end
+    }
+  }
+
+  expect_tiers(items, expected)
 }
 
 type Narrowing = raise_low(u8) | lower_high(u8)
