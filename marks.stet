@@ -24,7 +24,8 @@ pub fn SortedMarks.of<Score: Ordered>(take marks: List<Mark<Score>>) -> SortedMa
 
 pub fn SortedMarks.count_ahead_of<Score: Ordered>(self, mark: Mark<Score>) -> Size {
   // This follows from the next claim, but it's simple enough to remove the callers' guards. Without
-  // it, the package's `must not panic` stops the release of a program that imports it.
+  // it, the package's `must not panic` stops the release of a program that imports it, which
+  // test/importer.sh checks.
   claim result <= @marks.size
   claim result == @marks.count(other => is_ahead(other, mark))
 

@@ -1,0 +1,53 @@
+#!/bin/sh
+# Releases and runs programs that import the package, as a user's would. An importer's release has
+# to prove the package's `must not panic` again, and can fail where `stet prove` passes here.
+set -eu
+
+package=$PWD
+work=$(mktemp -d)
+trap 'rm -rf "$work"' EXIT
+
+cd "$work"
+stet new importer tool empty
+cd importer
+stet add "$package" local/rankbounds
+
+# Reads a program from standard input. Each line that prints has its output in a comment.
+release_and_run() {
+  cat > src/main.stet
+  sed -n 's|.*Console\.print(.*)  // ||p' src/main.stet > "$work/expected"
+  test -s "$work/expected"
+  stet release
+  out/main > "$work/printed"
+  diff "$work/expected" "$work/printed"
+}
+
+# The README's example.
+sed -n '/^```stet$/,/^```$/p' "$package/README.md" | grep -v '^```' | release_and_run
+
+# Generic code is proved again for each type that it's given, so try some others.
+release_and_run <<'END'
+import local/rankbounds { Item, rank }
+
+type Points = Decimal(2)
+
+fn summary<Score: Ordered + Copy + Owned>(low: Score, middle: Score, high: Score) -> Text {
+  items: List<Item<Int, Score>> = [
+    Item { id: 1, low, high },
+    Item { id: 2, low: middle, high: middle },
+    Item { id: 3, low, high: low },
+  ]
+
+  ranking = rank(items, places: 1)
+  undecided = ranking.with_verdict(:undecided).map(it => it.id)
+  tiers = ranking.tiers().map(tier => tier.map(it => it.id))
+  advised = ranking.worth_measuring().map(it => it.id)
+  "{ranking.is_decided()} {undecided} {tiers} {advised}"
+}
+
+fn main() {
+  Console.print(summary(0.5, 1.5, 2.5))  // false [1, 2] [[1, 2], [3]] [1]
+  Console.print(summary<Points>(9.25, 9.50, 9.75))  // false [1, 2] [[1, 2], [3]] [1]
+  Console.print(summary((1, 5), (1, 7), (2, 0)))  // false [1, 2] [[1, 2], [3]] [1]
+}
+END
