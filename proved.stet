@@ -1,6 +1,6 @@
 // This file is only here for its proofs, and users can't import it.
 import ./rankbounds {
-  Item, Ranking, best_case, bounds_are_valid, is_outcome, rank, rank_of, worst_case,
+  Item, Ranking, Standing, best_case, bounds_are_valid, is_outcome, rank, rank_of, worst_case,
 }
 
 // Whether these are the same items, each with valid bounds that lie within those it had before.
@@ -42,11 +42,57 @@ fn rank_twice<Score: Ordered + Copy>(
   (first, second)
 }
 
+// Whether the item at this index is among these standings.
+spec fn lists(standings: [Standing<Text>], index: Int) -> Bool {
+  any standing in standings { standing.index == index }
+}
+
+// Whether some scores within the bounds put this item in the top places.
+spec fn can_make_it<Score: Ordered>(items: [Item<Text, Score>], places: Int, index: Int) -> Bool {
+  require 0 <= index < items.size
+
+  any scores: List<Score> {
+    is_outcome(items, scores) and rank_of(scores, index) <= places
+  }
+}
+
+// Whether some scores within the bounds leave this item out of the top places.
+spec fn can_miss_it<Score: Ordered>(items: [Item<Text, Score>], places: Int, index: Int) -> Bool {
+  require 0 <= index < items.size
+
+  any scores: List<Score> {
+    is_outcome(items, scores) and rank_of(scores, index) > places
+  }
+}
+
+// What a caller reads by `with_verdict` and `is_decided` is just what can happen to the items.
+fn read_verdicts<Score: Ordered + Copy>(items: [Item<Text, Score>], places: Size) -> Ranking<Text> {
+  claim if succeeds {
+    every index in 0..items.size {
+      spec can_make = can_make_it(items, places, index)
+      spec can_miss = can_miss_it(items, places, index)
+      lists(result.with_verdict(:certainly_in), index) == (not can_miss)
+        and lists(result.with_verdict(:certainly_out), index) == (not can_make)
+        and lists(result.with_verdict(:undecided), index) == (can_make and can_miss)
+    }
+  }
+
+  claim if succeeds {
+    result.is_decided() == every index in 0..items.size {
+      not (can_make_it(items, places, index) and can_miss_it(items, places, index))
+    }
+  }
+
+  rank(items, places)
+}
+
 // Generic code is only proved for the types that it's used with, so this uses it with Int and F64.
 pub fn use_with_ints(before: [Item<Text, Int>], after: [Item<Text, Int>], places: Size) {
   _ = rank_twice(before, after, places)
+  _ = read_verdicts(before, places)
 }
 
 pub fn use_with_floats(before: [Item<Text, F64>], after: [Item<Text, F64>], places: Size) {
   _ = rank_twice(before, after, places)
+  _ = read_verdicts(before, places)
 }

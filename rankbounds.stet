@@ -45,6 +45,14 @@ pub type Ranking<Id> { pub readonly places: Size, pub readonly standings: List<S
 pub fn rank<Id: Copy, Score: Ordered + Copy>(items: [Item<Id, Score>], places: Size) -> Ranking<Id>
     fails InvalidBounds {
   claim fails == not bounds_are_valid(items)
+
+  // A failure names the first item that's at fault.
+  claim if fails InvalidBounds { index } {
+    0 <= index < items.size
+      and bounds_are_valid(items[..index])
+      and not bounds_are_valid([items[index]])
+  }
+
   claim if succeeds {
     result.places == places and result.standings.size == items.size
   }
@@ -122,11 +130,15 @@ pub fn rank<Id: Copy, Score: Ordered + Copy>(items: [Item<Id, Score>], places: S
 
 // The items that have this verdict, in the order that they were given.
 pub fn Ranking.with_verdict<Id: Copy>(self, verdict: Verdict) -> List<Standing<Id>> {
+  claim identical(result, @standings.filter(it => it.verdict == verdict))
+
   @standings.filter(standing => standing.verdict == verdict)
 }
 
 // Whether it's known who makes the top places. Their order may still be open.
 pub fn Ranking.is_decided(self) -> Bool {
+  claim result == every standing in @standings { standing.verdict != :undecided }
+
   @standings.all(standing => standing.verdict != :undecided)
 }
 
