@@ -46,3 +46,10 @@ proof fn doing_better_never_hurts<Score: Ordered>(better: [Score], worse: [Score
   require every other in 0..better.size { other == index or better[other] <= worse[other] }
   claim rank_of(better, index) <= rank_of(worse, index)
 }
+
+// How many of the ranks in `from..to` are on each side of the cut-off.
+proof fn count_ranks_around(from: Int, to: Int, places: Int) {
+  require from <= places < to
+  claim range_list(from, to).count(place => place <= places) == places + 1 - from
+  claim range_list(from, to).count(place => place > places) == to - 1 - places
+}

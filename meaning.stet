@@ -48,3 +48,21 @@ pub spec fn are_in_settled_order<Id>(tiers: [List<Standing<Id>>]) -> Bool {
     }
   }
 }
+
+// The fewest ranks that a range can lose, and be left wholly inside or outside the top places.
+pub spec fn ranks_to_lose<Id>(standing: Standing<Id>, places: Int) -> Int {
+  opaque
+  ranks = range_list(standing.best, standing.worst + 1)
+  min(ranks.count(place => place <= places), ranks.count(place => place > places))
+}
+
+// The order of the advice: further from a verdict, then fewer possible ranks, then listed first.
+pub spec fn is_more_worth_measuring<Id>(a: Standing<Id>, b: Standing<Id>, places: Int) -> Bool {
+  if ranks_to_lose(a, places) != ranks_to_lose(b, places) {
+    ranks_to_lose(a, places) > ranks_to_lose(b, places)
+  } else if a.worst - a.best != b.worst - b.best {
+    a.worst - a.best < b.worst - b.best
+  } else {
+    a.index < b.index
+  }
+}

@@ -39,6 +39,10 @@ InvalidBounds is Shown {
 
 // The standings are in the order that the items were given.
 pub type Ranking<Id> { pub readonly places: Size, pub readonly standings: List<Standing<Id>> }
+  claim every index, standing in @standings { standing.index == index }
+  claim every standing in @standings {
+    if standing.verdict == :undecided { standing.best <= @places < standing.worst }
+  }
 
 // Works out the best and the worst rank of each item, and whether it makes the top `places`. It
 // takes O(n log n) time.
@@ -182,8 +186,22 @@ pub fn Ranking.worth_measuring<Id: Copy>(self) -> List<Standing<Id>> {
     @standings.filter(it => it.verdict == :undecided and not it.is_exact),
   )
 
+  claim every later in 0..result.size {
+    every earlier in 0..later {
+      is_more_worth_measuring(result[earlier], result[later], @places)
+    }
+  }
+
   var open = @standings.filter(standing => standing.verdict == :undecided and not standing.is_exact)
+  prove open.strictly_sorted((a, b) => a.index < b.index)
   open.sort_by(standing => (-standing.distance_to_verdict(@places), standing.worst - standing.best))
+  prove every standing in open { standing.best <= @places < standing.worst }
+  prove every standing in open {
+    ranks_to_lose(standing, @places) == standing.distance_to_verdict(@places)
+  } by {
+    count_ranks_around(standing.best, standing.worst + 1, @places)
+  }
+
   open
 }
 
