@@ -1,4 +1,7 @@
 // This file is only here for its proofs, and users can't import it.
+
+part proofs/places
+
 import ./rankbounds {
   Item, Ranking, Standing, best_case, bounds_are_valid, is_outcome, rank, rank_of, worst_case,
 }
@@ -86,13 +89,65 @@ fn read_verdicts<Score: Ordered + Copy>(items: [Item<Text, Score>], places: Size
   rank(items, places)
 }
 
+// Whether each of these standings' items has equal bounds.
+spec fn are_measured<Score: Ordered>(
+  standings: [Standing<Text>],
+  items: [Item<Text, Score>],
+) -> Bool {
+  every index, item in items { item.low == item.high or not lists(standings, index) }
+}
+
+// Making each advised item exact, anywhere within its bounds, settles every verdict.
+fn measure_the_advised<Score: Ordered + Copy>(
+  before: [Item<Text, Score>],
+  after: [Item<Text, Score>],
+  places: Size,
+) -> (List<Standing<Text>>, Ranking<Text>) {
+  claim if is_narrowing(before, after) {
+    succeeds and if are_measured(result.0, after) { result.1.is_decided() }
+  }
+
+  first = rank(before, places)
+  second = rank(after, places)
+  advised = first.worth_measuring()
+  prove if is_narrowing(before, after) and are_measured(advised, after) {
+    every standing in second.standings { standing.verdict != :undecided }
+  } by {
+    prove every index, standing in first.standings {
+      if standing.verdict == :undecided and not standing.is_exact { lists(advised, index) }
+    }
+
+    prove every index, standing in first.standings {
+      if standing.verdict == :undecided { after[index].low == after[index].high }
+    }
+
+    prove every index, standing in second.standings { standing.verdict != :undecided } by {
+      best = best_case(after, index)
+      worst = worst_case(after, index)
+      prove is_outcome(before, best) and is_outcome(before, worst)
+
+      // The only scores that can still vary are those of items whose verdict was already certain.
+      prove every other in 0..after.size {
+        best[other] == worst[other]
+          or (rank_of(best, other) <= places) == (rank_of(worst, other) <= places)
+      }
+
+      dropping_out_takes_a_change(best, worst, places, index)
+    }
+  }
+
+  (advised, second)
+}
+
 // Generic code is only proved for the types that it's used with, so this uses it with Int and F64.
 pub fn use_with_ints(before: [Item<Text, Int>], after: [Item<Text, Int>], places: Size) {
   _ = rank_twice(before, after, places)
   _ = read_verdicts(before, places)
+  _ = measure_the_advised(before, after, places)
 }
 
 pub fn use_with_floats(before: [Item<Text, F64>], after: [Item<Text, F64>], places: Size) {
   _ = rank_twice(before, after, places)
   _ = read_verdicts(before, places)
+  _ = measure_the_advised(before, after, places)
 }

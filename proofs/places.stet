@@ -1,0 +1,118 @@
+// Lemmas for proved.stet, which all follow from each place having exactly one item.
+
+part of proved
+
+// Whether these scores are free of NaN.
+spec fn are_comparable<Score: Ordered>(scores: [Score]) -> Bool {
+  every score in scores { score == score }
+}
+
+// Whether one item finishes ahead of another.
+spec fn beats<Score: Ordered>(scores: [Score], a: Int, b: Int) -> Bool {
+  0 <= a < scores.size
+    and 0 <= b < scores.size
+    and (scores[a] > scores[b] or (scores[a] == scores[b] and a < b))
+}
+
+// This is `rank_of` with a value for every index, which a closure that's given to a lemma needs.
+spec fn place_of<Score: Ordered>(scores: [Score], index: Int) -> Int {
+  if 0 <= index < scores.size { rank_of(scores, index) } else { 0 }
+}
+
+// A test that passes all the items that another does, and one more, has a higher count.
+proof fn count_is_higher(xs: [Int], at: Int, fewer: fn(Int) -> Bool, more: fn(Int) -> Bool) {
+  require 0 <= at < xs.size, more(xs[at]), not fewer(xs[at])
+  require every x in xs { more(x) or not fewer(x) }
+  claim xs.count(fewer) < xs.count(more)
+}
+
+// The winner of two items has the better rank.
+proof fn winner_ranks_higher<Score: Ordered>(scores: [Score], a: Int, b: Int) {
+  require 0 <= a < scores.size, 0 <= b < scores.size
+  claim if beats(scores, a, b) { rank_of(scores, a) < rank_of(scores, b) }
+
+  if beats(scores, a, b) {
+    indexes = range_list(0, scores.size)
+    count_is_higher(indexes, a, other => beats(scores, other, a), other => beats(scores, other, b))
+    prove rank_of(scores, a) == 1 + indexes.count(other => beats(scores, other, a))
+    prove rank_of(scores, b) == 1 + indexes.count(other => beats(scores, other, b))
+  }
+}
+
+// The ranks go from 1 to the number of items, and no two items share one.
+proof fn ranks_are_distinct<Score: Ordered>(scores: [Score]) {
+  require are_comparable(scores)
+  claim every index in 0..scores.size { 1 <= rank_of(scores, index) <= scores.size }
+  claim every a in 0..scores.size {
+    every b in 0..a { rank_of(scores, a) != rank_of(scores, b) }
+  } by {
+    winner_ranks_higher(scores, a, b)
+    winner_ranks_higher(scores, b, a)
+  }
+}
+
+// There are as many items in the top places as there are places.
+proof fn top_places_are_filled<Score: Ordered>(scores: [Score], places: Int) {
+  require are_comparable(scores), 0 <= places <= scores.size
+  claim range_list(0, scores.size).count(index => place_of(scores, index) <= places) == places
+  claim range_list(0, scores.size).count(index => place_of(scores, index) > places)
+    == scores.size - places
+
+  ranks_are_distinct(scores)
+  top = range_list(0, scores.size).filter(index => place_of(scores, index) <= places)
+  rest = range_list(0, scores.size).filter(index => place_of(scores, index) > places)
+  pigeonhole_in_range(top, index => place_of(scores, index), 1, places + 1)
+  pigeonhole_in_range(rest, index => place_of(scores, index), places + 1, scores.size + 1)
+}
+
+// If an item is in the top places in one outcome and not in a second, another has taken its place.
+proof fn someone_takes_its_place<Score: Ordered>(
+  first: [Score],
+  second: [Score],
+  places: Int,
+  index: Int,
+) {
+  require are_comparable(first), are_comparable(second), second.size == first.size
+  require 0 <= index < first.size, rank_of(first, index) <= places < rank_of(second, index)
+  claim any other in 0..first.size { rank_of(second, other) <= places < rank_of(first, other) }
+
+  ranks_are_distinct(second)
+  top_places_are_filled(first, places)
+  top_places_are_filled(second, places)
+  if every other in 0..first.size {
+    rank_of(first, other) <= places or rank_of(second, other) > places
+  } {
+    count_is_higher(
+      range_list(0, first.size),
+      index,
+      other => place_of(second, other) <= places,
+      other => place_of(first, other) <= places,
+    )
+  }
+}
+
+// An item only drops out of the top places if its score changes, or that of one that comes in.
+proof fn dropping_out_takes_a_change<Score: Ordered>(
+  first: [Score],
+  second: [Score],
+  places: Int,
+  index: Int,
+) {
+  require are_comparable(first), are_comparable(second), second.size == first.size
+  require 0 <= index < first.size
+  claim if rank_of(first, index) <= places < rank_of(second, index) {
+    first[index] != second[index] or any other in 0..first.size {
+      rank_of(second, other) <= places < rank_of(first, other) and first[other] != second[other]
+    }
+  } by {
+    someone_takes_its_place(first, second, places, index)
+    prove every other in 0..first.size {
+      if rank_of(second, other) <= places < rank_of(first, other) {
+        first[index] != second[index] or first[other] != second[other]
+      }
+    } by {
+      winner_ranks_higher(first, other, index)
+      winner_ranks_higher(second, index, other)
+    }
+  }
+}
