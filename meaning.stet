@@ -49,6 +49,20 @@ pub spec fn are_in_settled_order<Id>(tiers: [List<Standing<Id>>]) -> Bool {
   }
 }
 
+// The order within a tier: by best rank, and then as the items were given.
+pub spec fn is_listed_before<Id>(a: Standing<Id>, b: Standing<Id>) -> Bool {
+  a.best < b.best or (a.best == b.best and a.index < b.index)
+}
+
+// Whether a tier has an item, and each range after its first shares a rank with an earlier one.
+pub spec fn is_unbroken<Id>(tier: [Standing<Id>]) -> Bool {
+  tier.size > 0 and every later in 1..tier.size {
+    any earlier in 0..later {
+      tier[earlier].best <= tier[later].best <= tier[earlier].worst
+    }
+  }
+}
+
 // The fewest ranks that a range can lose, and be left wholly inside or outside the top places.
 pub spec fn ranks_to_lose<Id>(standing: Standing<Id>, places: Int) -> Int {
   opaque

@@ -40,6 +40,7 @@ InvalidBounds is Shown {
 // The standings are in the order that the items were given.
 pub type Ranking<Id> { pub readonly places: Size, pub readonly standings: List<Standing<Id>> }
   claim every index, standing in @standings { standing.index == index }
+  claim every standing in @standings { standing.best <= standing.worst }
   claim every standing in @standings {
     if standing.verdict == :undecided { standing.best <= @places < standing.worst }
   }
@@ -152,12 +153,16 @@ pub fn Ranking.is_decided(self) -> Bool {
 pub fn Ranking.tiers<Id: Copy>(self) -> List<List<Standing<Id>>> {
   claim is_permutation(result.flat_map(tier => tier), @standings)
   claim are_in_settled_order(result)
+  claim every tier in result { is_unbroken(tier) }
+  claim every tier in result { tier.strictly_sorted((a, b) => is_listed_before(a, b)) }
 
   var by_best = copy @standings
   by_best.sort_by_int(standing => standing.best)
 
   var tiers = List<List<Standing<Id>>>(), worst_so_far = 0
   spec sorted = by_best
+  prove sorted.strictly_sorted((a, b) => is_listed_before(a, b))
+  prove every standing in sorted { standing.best <= standing.worst }
   for at, standing in take by_best {
     invariant identical(tiers.flat_map(tier => tier), sorted[..at])
     invariant are_in_settled_order(tiers)
@@ -167,6 +172,18 @@ pub fn Ranking.tiers<Id: Copy>(self) -> List<List<Standing<Id>>> {
 
     invariant every earlier in 0..tiers.size - 1 {
       every member in tiers[earlier] { at == sorted.size or member.worst < sorted[at].best }
+    }
+
+    invariant every tier in tiers { is_unbroken(tier) }
+    invariant every tier in tiers { tier.strictly_sorted((a, b) => is_listed_before(a, b)) }
+    invariant every tier in tiers {
+      every member in tier { at == sorted.size or is_listed_before(member, sorted[at]) }
+    }
+
+    invariant if tiers.is_empty() {
+      worst_so_far == 0
+    } else {
+      any member in tiers[tiers.size - 1] { member.worst == worst_so_far }
     }
 
     if tiers.is_empty() or standing.best > worst_so_far { tiers.push([]) }
