@@ -1,9 +1,10 @@
 // This file is only here for its proofs, and users can't import it.
 
-part proofs/places
+part proofs/places, proofs/tiers
 
 import ./rankbounds {
-  Item, Ranking, Standing, best_case, bounds_are_valid, is_outcome, rank, rank_of, worst_case,
+  Item, Ranking, Standing, best_case, bounds_are_valid, is_outcome, is_unbroken, rank, rank_of,
+  worst_case,
 }
 
 // Whether these are the same items, each with valid bounds that lie within those it had before.
@@ -139,15 +140,85 @@ fn measure_the_advised<Score: Ordered + Copy>(
   (advised, second)
 }
 
+// Whether the item at index a finishes ahead of that at b, for any scores within the bounds.
+spec fn is_always_ahead<Score: Ordered>(items: [Item<Text, Score>], a: Int, b: Int) -> Bool {
+  0 <= a < items.size and 0 <= b < items.size and every scores: List<Score> {
+    if is_outcome(items, scores) { rank_of(scores, a) < rank_of(scores, b) }
+  }
+}
+
+// Whether `upper` has the indexes of some of a tier's items but not all, and each of those always
+// finishes ahead of the rest.
+spec fn is_split<Score: Ordered>(
+  items: [Item<Text, Score>],
+  tier: [Standing<Text>],
+  upper: [Int],
+) -> Bool {
+  (any member in tier { upper.has(member.index) })
+    and (any member in tier { not upper.has(member.index) })
+    and every a in tier {
+      every b in tier {
+        if upper.has(a.index) and not upper.has(b.index) {
+          is_always_ahead(items, a.index, b.index)
+        }
+      }
+    }
+}
+
+fn split_into_tiers<Score: Ordered + Copy>(
+  items: [Item<Text, Score>],
+  places: Size,
+) -> List<List<Standing<Text>>> {
+  // Each item finishes ahead of all those in later tiers, whatever the scores turn out to be.
+  claim if succeeds {
+    every later in 0..result.size {
+      every earlier in 0..later {
+        every above in result[earlier] {
+          every below in result[later] { is_always_ahead(items, above.index, below.index) }
+        }
+      }
+    }
+  }
+
+  // No tier could be split in two, however its items were shared out.
+  claim if succeeds {
+    every tier in result {
+      every upper: List<Int> { not is_split(items, tier, upper) }
+    }
+  }
+
+  ranking = rank(items, places)
+  tiers = ranking.tiers()
+  proof tiers_hold_the_standings(tiers, ranking.standings)
+  prove every later in 0..tiers.size {
+    every earlier in 0..later {
+      every above in tiers[earlier] {
+        every below in tiers[later] { is_always_ahead(items, above.index, below.index) }
+      }
+    }
+  }
+
+  prove every tier in tiers { stands_apart(items, tier) }
+  prove every tier in tiers {
+    every upper: List<Int> { not is_split(items, tier, upper) }
+  } by {
+    unbroken_tier_has_no_split(items, tier, upper)
+  }
+
+  tiers
+}
+
 // Generic code is only proved for the types that it's used with, so this uses it with Int and F64.
 pub fn use_with_ints(before: [Item<Text, Int>], after: [Item<Text, Int>], places: Size) {
   _ = rank_twice(before, after, places)
   _ = read_verdicts(before, places)
   _ = measure_the_advised(before, after, places)
+  _ = split_into_tiers(before, places)
 }
 
 pub fn use_with_floats(before: [Item<Text, F64>], after: [Item<Text, F64>], places: Size) {
   _ = rank_twice(before, after, places)
   _ = read_verdicts(before, places)
   _ = measure_the_advised(before, after, places)
+  _ = split_into_tiers(before, places)
 }

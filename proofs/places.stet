@@ -116,3 +116,24 @@ proof fn dropping_out_takes_a_change<Score: Ordered>(
     }
   }
 }
+
+// If b's rank in a second outcome is as good as a's in a first, some item does as well as a in the
+// first, and as badly as b in the second.
+proof fn someone_spans<Score: Ordered>(first: [Score], second: [Score], a: Int, b: Int) {
+  require are_comparable(first), are_comparable(second), second.size == first.size
+  require 0 <= a < first.size, 0 <= b < first.size, rank_of(second, b) <= rank_of(first, a)
+  claim any other in 0..first.size {
+    rank_of(first, other) <= rank_of(first, a) and rank_of(second, other) >= rank_of(second, b)
+  }
+
+  ranks_are_distinct(first)
+  through_a = rank_of(first, a)
+  before_b = rank_of(second, b) - 1
+  top_places_are_filled(first, through_a)
+  top_places_are_filled(second, before_b)
+  counts_overlap(
+    range_list(0, first.size),
+    other => place_of(first, other) <= through_a,
+    other => place_of(second, other) > before_b,
+  )
+}

@@ -1,0 +1,108 @@
+// Lemmas for proved.stet, which show that no tier could be split.
+
+part of proved
+
+// Whether this standing has the range of the item at its index.
+spec fn has_true_range<Score: Ordered>(
+  items: [Item<Text, Score>],
+  standing: Standing<Text>,
+) -> Bool {
+  standing.index < items.size
+    and standing.best == rank_of(best_case(items, standing.index), standing.index)
+    and standing.worst == rank_of(worst_case(items, standing.index), standing.index)
+}
+
+// Whether each item outside the tier is always ahead of all those in it, or always behind them.
+spec fn stands_apart<Score: Ordered>(items: [Item<Text, Score>], tier: [Standing<Text>]) -> Bool {
+  every index in 0..items.size {
+    lists(tier, index)
+      or (every member in tier { is_always_ahead(items, index, member.index) })
+      or (every member in tier { is_always_ahead(items, member.index, index) })
+  }
+}
+
+// If a tier could be split, no range in its upper part would reach one in its lower part.
+proof fn split_parts_share_no_rank<Score: Ordered>(
+  items: [Item<Text, Score>],
+  tier: [Standing<Text>],
+  upper: [Int],
+  above: Standing<Text>,
+  below: Standing<Text>,
+) {
+  require bounds_are_valid(items), stands_apart(items, tier), is_split(items, tier, upper)
+  require has_true_range(items, above), lists(tier, above.index)
+  require has_true_range(items, below), lists(tier, below.index)
+  claim if upper.has(above.index) and not upper.has(below.index) { above.worst < below.best }
+
+  // Otherwise some item can do as well as `above` and as badly as `below`, so it fits neither part.
+  if upper.has(above.index) and not upper.has(below.index) and below.best <= above.worst {
+    first = worst_case(items, above.index)
+    second = best_case(items, below.index)
+    prove is_outcome(items, first) and is_outcome(items, second)
+    someone_spans(first, second, above.index, below.index)
+    prove every index in 0..items.size {
+      is_always_ahead(items, index, below.index) or is_always_ahead(items, above.index, index)
+    }
+
+    prove every index in 0..items.size {
+      rank_of(second, index) < below.best or above.worst < rank_of(first, index)
+    }
+  }
+}
+
+// Each range in a tier reaches an earlier one, so all its items are in the same part as its first.
+proof fn unbroken_tier_has_no_split<Score: Ordered>(
+  items: [Item<Text, Score>],
+  tier: [Standing<Text>],
+  upper: [Int],
+) {
+  require bounds_are_valid(items), stands_apart(items, tier), is_unbroken(tier)
+  require every member in tier {
+    has_true_range(items, member) and member.best <= member.worst
+  }
+
+  claim not is_split(items, tier, upper)
+
+  if is_split(items, tier, upper) {
+    side = upper.has(tier[0].index)
+    if tier.find_where(member => upper.has(member.index) != side) is some(later) {
+      prove every earlier in 0..later {
+        not (tier[earlier].best <= tier[later].best <= tier[earlier].worst)
+      } by {
+        split_parts_share_no_rank(items, tier, upper, tier[earlier], tier[later])
+        split_parts_share_no_rank(items, tier, upper, tier[later], tier[earlier])
+      }
+    }
+  }
+}
+
+// The tiers have the same members as the list that they were made from.
+proof fn tiers_hold_the_standings(tiers: [List<Standing<Text>>], standings: [Standing<Text>]) {
+  require is_permutation(tiers.flat_map(tier => tier), standings)
+  require every index, standing in standings { standing.index == index }
+  claim every index in 0..standings.size {
+    any tier in tiers { lists(tier, index) }
+  }
+
+  claim every tier in tiers {
+    every member in tier {
+      member.index < standings.size and identical(member, standings[member.index])
+    }
+  }
+
+  joined = tiers.flat_map(tier => tier)
+  permutation_has_same_items(joined, standings)
+  prove every member in joined {
+    any tier in tiers { lists(tier, member.index) }
+  }
+
+  prove every standing in standings {
+    any tier in tiers { lists(tier, standing.index) }
+  }
+
+  prove every tier in tiers {
+    every member in tier {
+      any other in joined { identical(member, other) }
+    }
+  }
+}
