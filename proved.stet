@@ -87,7 +87,18 @@ fn read_verdicts<Score: Ordered + Copy>(items: [Item<Text, Score>], places: Size
     }
   }
 
-  rank(items, places)
+  // No more items are told that they're in than there are places, and in the end none is left
+  // empty.
+  claim if succeeds { result.with_verdict(:certainly_in).size <= places }
+  claim if succeeds and result.is_decided() {
+    result.with_verdict(:certainly_in).size == min(places, items.size)
+  }
+
+  ranking = rank(items, places)
+  spec lows = items.map(item => item.low)
+  prove is_outcome(items, lows)
+  proof count_certainly_in(ranking.standings, lows, places)
+  ranking
 }
 
 // Whether each of these standings' items has equal bounds.
@@ -138,6 +149,83 @@ fn measure_the_advised<Score: Ordered + Copy>(
   }
 
   (advised, second)
+}
+
+// Whether each of these standings' items has the bounds that it had before.
+spec fn are_left_alone<Score: Ordered>(
+  standings: [Standing<Text>],
+  before: [Item<Text, Score>],
+  after: [Item<Text, Score>],
+) -> Bool {
+  require after.size == before.size
+
+  every index, item in after { item == before[index] or not lists(standings, index) }
+}
+
+// The advice misses nothing: narrowing only the items that it leaves out changes no verdict.
+fn measure_the_others<Score: Ordered + Copy>(
+  before: [Item<Text, Score>],
+  after: [Item<Text, Score>],
+  places: Size,
+) -> (Ranking<Text>, List<Standing<Text>>, Ranking<Text>) {
+  claim if is_narrowing(before, after) {
+    succeeds
+      and if are_left_alone(result.1, before, after) {
+        every index, was in result.0.standings { result.2.standings[index].verdict == was.verdict }
+      }
+  }
+
+  first = rank(before, places)
+  second = rank(after, places)
+  advised = first.worth_measuring()
+  prove if is_narrowing(before, after) and are_left_alone(advised, before, after) {
+    every index, was in first.standings { second.standings[index].verdict == was.verdict }
+  } by {
+    prove every index, standing in first.standings {
+      if standing.verdict == :undecided and not standing.is_exact { lists(advised, index) }
+    }
+
+    prove every index, standing in first.standings {
+      if standing.verdict == :undecided {
+        after[index].low == before[index].low and after[index].high == before[index].high
+      }
+    }
+
+    prove every index, was in first.standings {
+      second.standings[index].verdict == was.verdict
+    } by {
+      prove is_outcome(before, best_case(after, index))
+        and is_outcome(before, worst_case(after, index))
+      if was.verdict == :undecided {
+        prove every other in 0..after.size {
+          best_case(before, index)[other] == best_case(after, index)[other]
+            or (rank_of(best_case(before, index), other) <= places)
+              == (rank_of(best_case(after, index), other) <= places)
+        }
+
+        prove every other in 0..after.size {
+          worst_case(before, index)[other] == worst_case(after, index)[other]
+            or (rank_of(worst_case(before, index), other) <= places)
+              == (rank_of(worst_case(after, index), other) <= places)
+        }
+
+        dropping_out_takes_a_change(
+          best_case(before, index),
+          best_case(after, index),
+          places,
+          index,
+        )
+        dropping_out_takes_a_change(
+          worst_case(after, index),
+          worst_case(before, index),
+          places,
+          index,
+        )
+      }
+    }
+  }
+
+  (first, advised, second)
 }
 
 // Whether the item at index a finishes ahead of that at b, for any scores within the bounds.
@@ -213,6 +301,7 @@ pub fn use_with_ints(before: [Item<Text, Int>], after: [Item<Text, Int>], places
   _ = rank_twice(before, after, places)
   _ = read_verdicts(before, places)
   _ = measure_the_advised(before, after, places)
+  _ = measure_the_others(before, after, places)
   _ = split_into_tiers(before, places)
 }
 
@@ -220,5 +309,6 @@ pub fn use_with_floats(before: [Item<Text, F64>], after: [Item<Text, F64>], plac
   _ = rank_twice(before, after, places)
   _ = read_verdicts(before, places)
   _ = measure_the_advised(before, after, places)
+  _ = measure_the_others(before, after, places)
   _ = split_into_tiers(before, places)
 }

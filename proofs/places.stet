@@ -137,3 +137,34 @@ proof fn someone_spans<Score: Ordered>(first: [Score], second: [Score], a: Int, 
     other => place_of(second, other) > before_b,
   )
 }
+
+// Those who are certainly in are among an outcome's top places, and fill them if none is undecided.
+proof fn count_certainly_in<Score: Ordered>(
+  standings: [Standing<Text>],
+  scores: [Score],
+  places: Int,
+) {
+  require are_comparable(scores), standings.size == scores.size, places >= 0
+  require every index, standing in standings {
+    standing.verdict == :undecided
+      or (standing.verdict == :certainly_in) == (rank_of(scores, index) <= places)
+  }
+
+  spec certain = standings.count(it => it.verdict == :certainly_in)
+  claim certain <= places
+  claim if every it in standings { it.verdict != :undecided } {
+    certain == min(places, scores.size)
+  }
+
+  filled = min(places, scores.size)
+  indexes = range_list(0, scores.size)
+  ranks_are_distinct(scores)
+  top_places_are_filled(scores, filled)
+  prove certain == indexes.count(index => standings[index].verdict == :certainly_in)
+  prove indexes.count(index => standings[index].verdict == :certainly_in)
+    <= indexes.count(index => place_of(scores, index) <= filled)
+  prove if every it in standings { it.verdict != :undecided } {
+    indexes.count(index => standings[index].verdict == :certainly_in)
+      == indexes.count(index => place_of(scores, index) <= filled)
+  }
+}
