@@ -87,8 +87,7 @@ fn read_verdicts<Score: Ordered + Copy>(items: [Item<Text, Score>], places: Size
     }
   }
 
-  // No more items are told that they're in than there are places, and in the end none is left
-  // empty.
+  // The places are never overfilled, and once all is decided, none is empty while an item is out.
   claim if succeeds { result.with_verdict(:certainly_in).size <= places }
   claim if succeeds and result.is_decided() {
     result.with_verdict(:certainly_in).size == min(places, items.size)
@@ -286,6 +285,7 @@ fn split_into_tiers<Score: Ordered + Copy>(
     }
   }
 
+  // Every other item is in an earlier tier or a later one, so none can come between a tier's items.
   prove every tier in tiers { stands_apart(items, tier) }
   prove every tier in tiers {
     every upper: List<Int> { not is_split(items, tier, upper) }

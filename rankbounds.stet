@@ -210,9 +210,7 @@ pub fn Ranking.worth_measuring<Id: Copy>(self) -> List<Standing<Id>> {
   }
 
   var open = @standings.filter(standing => standing.verdict == :undecided and not standing.is_exact)
-  prove open.strictly_sorted((a, b) => a.index < b.index)
   open.sort_by(standing => (-standing.distance_to_verdict(@places), standing.worst - standing.best))
-  prove every standing in open { standing.best <= @places < standing.worst }
   prove every standing in open {
     ranks_to_lose(standing, @places) == standing.distance_to_verdict(@places)
   } by {

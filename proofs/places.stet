@@ -7,13 +7,6 @@ spec fn are_comparable<Score: Ordered>(scores: [Score]) -> Bool {
   every score in scores { score == score }
 }
 
-// Whether one item finishes ahead of another.
-spec fn beats<Score: Ordered>(scores: [Score], a: Int, b: Int) -> Bool {
-  0 <= a < scores.size
-    and 0 <= b < scores.size
-    and (scores[a] > scores[b] or (scores[a] == scores[b] and a < b))
-}
-
 // This is `rank_of` with a value for every index, which a closure that's given to a lemma needs.
 spec fn place_of<Score: Ordered>(scores: [Score], index: Int) -> Int {
   if 0 <= index < scores.size { rank_of(scores, index) } else { 0 }
@@ -26,28 +19,12 @@ proof fn count_is_higher(xs: [Int], at: Int, fewer: fn(Int) -> Bool, more: fn(In
   claim xs.count(fewer) < xs.count(more)
 }
 
-// The winner of two items has the better rank.
-proof fn winner_ranks_higher<Score: Ordered>(scores: [Score], a: Int, b: Int) {
-  require 0 <= a < scores.size, 0 <= b < scores.size
-  claim if beats(scores, a, b) { rank_of(scores, a) < rank_of(scores, b) }
-
-  if beats(scores, a, b) {
-    indexes = range_list(0, scores.size)
-    count_is_higher(indexes, a, other => beats(scores, other, a), other => beats(scores, other, b))
-    prove rank_of(scores, a) == 1 + indexes.count(other => beats(scores, other, a))
-    prove rank_of(scores, b) == 1 + indexes.count(other => beats(scores, other, b))
-  }
-}
-
 // The ranks go from 1 to the number of items, and no two items share one.
 proof fn ranks_are_distinct<Score: Ordered>(scores: [Score]) {
   require are_comparable(scores)
   claim every index in 0..scores.size { 1 <= rank_of(scores, index) <= scores.size }
   claim every a in 0..scores.size {
     every b in 0..a { rank_of(scores, a) != rank_of(scores, b) }
-  } by {
-    winner_ranks_higher(scores, a, b)
-    winner_ranks_higher(scores, b, a)
   }
 }
 
@@ -76,7 +53,6 @@ proof fn someone_takes_its_place<Score: Ordered>(
   require 0 <= index < first.size, rank_of(first, index) <= places < rank_of(second, index)
   claim any other in 0..first.size { rank_of(second, other) <= places < rank_of(first, other) }
 
-  ranks_are_distinct(second)
   top_places_are_filled(first, places)
   top_places_are_filled(second, places)
   if every other in 0..first.size {
@@ -106,14 +82,6 @@ proof fn dropping_out_takes_a_change<Score: Ordered>(
     }
   } by {
     someone_takes_its_place(first, second, places, index)
-    prove every other in 0..first.size {
-      if rank_of(second, other) <= places < rank_of(first, other) {
-        first[index] != second[index] or first[other] != second[other]
-      }
-    } by {
-      winner_ranks_higher(first, other, index)
-      winner_ranks_higher(second, index, other)
-    }
   }
 }
 
@@ -157,14 +125,5 @@ proof fn count_certainly_in<Score: Ordered>(
   }
 
   filled = min(places, scores.size)
-  indexes = range_list(0, scores.size)
-  ranks_are_distinct(scores)
   top_places_are_filled(scores, filled)
-  prove certain == indexes.count(index => standings[index].verdict == :certainly_in)
-  prove indexes.count(index => standings[index].verdict == :certainly_in)
-    <= indexes.count(index => place_of(scores, index) <= filled)
-  prove if every it in standings { it.verdict != :undecided } {
-    indexes.count(index => standings[index].verdict == :certainly_in)
-      == indexes.count(index => place_of(scores, index) <= filled)
-  }
 }

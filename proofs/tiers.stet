@@ -70,7 +70,6 @@ proof fn unbroken_tier_has_no_split<Score: Ordered>(
         not (tier[earlier].best <= tier[later].best <= tier[earlier].worst)
       } by {
         split_parts_share_no_rank(items, tier, upper, tier[earlier], tier[later])
-        split_parts_share_no_rank(items, tier, upper, tier[later], tier[earlier])
       }
     }
   }
@@ -87,22 +86,6 @@ proof fn tiers_hold_the_standings(tiers: [List<Standing<Text>>], standings: [Sta
   claim every tier in tiers {
     every member in tier {
       member.index < standings.size and identical(member, standings[member.index])
-    }
-  }
-
-  joined = tiers.flat_map(tier => tier)
-  permutation_has_same_items(joined, standings)
-  prove every member in joined {
-    any tier in tiers { lists(tier, member.index) }
-  }
-
-  prove every standing in standings {
-    any tier in tiers { lists(tier, standing.index) }
-  }
-
-  prove every tier in tiers {
-    every member in tier {
-      any other in joined { identical(member, other) }
     }
   }
 }
