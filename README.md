@@ -46,21 +46,27 @@ When you learn more, narrow the bounds and call `rank` again. demo/main.stet doe
 - It takes O(n log n) time. A million items, with their tiers and advice, take about half a second and 200 MB.
 
 ## What's proved
-These are proved for Int and F64 scores, against the definition of a rank in meaning.stet.
-- For any scores within the bounds, each item's rank is in its range, and both ends of the range can be reached. Ties follow the rule above.
-- An item that is certainly in or certainly out is so for any scores within the bounds, and an undecided one can go either way.
-- Narrowing any number of bounds never widens a range or changes a certain verdict (proved.stet).
-- `rank` fails only for crossed bounds or a NaN, and always for those.
+These hold for any number of items and places. They're proved for Int and F64 scores with Text ids, against the definition of a rank in meaning.stet. The claims are in rankbounds.stet, and those that take several calls are in proved.stet.
 
-These are proved too, with Int and Text ids.
-- Each item is in exactly one tier, and its worst rank is better than the best rank of any item in a later tier.
-- `worth_measuring` lists each undecided item that isn't exact, once, and no others.
-- No call panics.
+- **Ranges.** For any scores within the bounds, each item's rank is in its range, and both ends of the range can be reached. Ties follow the rule above.
+- **Verdicts.** An item that is certainly in or certainly out is so for any scores within the bounds, and an undecided one can go either way. `with_verdict` lists just the items that have that verdict, in the order given, and `is_decided` is true just when no item can go either way.
+- **Places.** No more items are certainly in than there are places. Once all is decided, they fill every place, if there are enough items.
+- **Narrowing.** Narrowing any number of bounds never widens a range or changes a certain verdict.
+- **Tiers.** Each item is in exactly one tier, and always finishes ahead of every item in a later one. No tier is empty, and none could be split into two groups of which one always finishes ahead. A tier is listed in the order that the table gives.
+- **Advice.** `worth_measuring` lists each undecided item that isn't exact, once, and no others, in the order that the table gives. Making all of those exact, anywhere within their bounds, decides every verdict. Narrowing only the other items changes no verdict.
+- **Refusals.** `rank` fails only for crossed bounds or a NaN, and always for those. The failure has the index of the first such item.
+
+Where the proofs stop:
+- Those about narrowing and measuring take the items to stay in the same order, with the same number of places.
+- The advice is proved to follow its rule of thumb. Nothing shows that this saves measurements.
+- That no call panics is proved when a program that imports the package is released, for the types that it uses. test/importer.sh makes such releases, with Int, F64, Decimal and tuple scores.
+
+No rule is left to a check at run time.
 
 ## What's only tested
-A model plays out every ending of every contest of up to four items and three scores, and of generated ones with up to six items. It checks the ranges and verdicts again, and also:
-- that no tier could be split, and the order within a tier
-- `with_verdict` and `is_decided`
-- that measuring the advised items exactly decides every verdict, and measuring the others changes none.
+- **Other types of score.** Examples try Decimals, Durations and tuples, and a NaN inside a tuple.
+- **The text of a failure** has one example.
+- **That an importer can be released.** test/importer.sh releases and runs the example above, and checks what it prints against its comments.
+- **Size.** test/large.stet ranks a million items. The time and the memory were measured by hand, and no test or proof limits them.
 
-Examples test the order of the advice, the index in a failure, and other types of score. test/large.stet ranks a million items.
+The tests also check the proved rules against models that share nothing with the claims (tests/model.tests). For every contest of up to four items and three scores, and for generated ones with up to six items, they play out every ending and every result of measuring the advised items. They check the tiers and the advice on generated contests of up to 100 items too.
