@@ -59,7 +59,7 @@ These hold for any number of items and places. They're proved for Int and F64 sc
 Where the proofs stop:
 - Those about narrowing and measuring take the items to stay in the same order, with the same number of places.
 - The advice is proved to follow its rule of thumb. Nothing shows that this saves measurements.
-- That no call panics is proved when a program that imports the package is released, for the types that it uses. test/importer.sh makes such releases, with Int, F64, Decimal and tuple scores.
+- That no call panics is proved when a program that imports the package is released, for the types that it uses. test/importer.sh makes such releases, with Int, F64, Decimal, tuple and list scores.
 
 No rule is left to a check at run time.
 

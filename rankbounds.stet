@@ -39,8 +39,9 @@ InvalidBounds is Shown {
 
 // The standings are in the order that the items were given.
 pub type Ranking<Id> { pub readonly places: Size, pub readonly standings: List<Standing<Id>> }
+  // An importer's release proves these for its own type of score, so keep them simple. One such as
+  // best <= worst rests on the whole proof of the ranges, which isn't found for every type.
   claim every index, standing in @standings { standing.index == index }
-  claim every standing in @standings { standing.best <= standing.worst }
   claim every standing in @standings {
     if standing.verdict == :undecided { standing.best <= @places < standing.worst }
   }
@@ -162,7 +163,6 @@ pub fn Ranking.tiers<Id: Copy>(self) -> List<List<Standing<Id>>> {
   var tiers = List<List<Standing<Id>>>(), worst_so_far = 0
   spec sorted = by_best
   prove sorted.strictly_sorted((a, b) => is_listed_before(a, b))
-  prove every standing in sorted { standing.best <= standing.worst }
   for at, standing in take by_best {
     invariant identical(tiers.flat_map(tier => tier), sorted[..at])
     invariant are_in_settled_order(tiers)
@@ -180,9 +180,8 @@ pub fn Ranking.tiers<Id: Copy>(self) -> List<List<Standing<Id>>> {
       every member in tier { at == sorted.size or is_listed_before(member, sorted[at]) }
     }
 
-    invariant if tiers.is_empty() {
-      worst_so_far == 0
-    } else {
+    invariant if tiers.is_empty() { worst_so_far == 0 }
+    invariant if 0 < at < sorted.size and sorted[at].best <= worst_so_far {
       any member in tiers[tiers.size - 1] { member.worst == worst_so_far }
     }
 

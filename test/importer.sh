@@ -49,5 +49,8 @@ fn main() {
   Console.print(summary(0.5, 1.5, 2.5))  // false [1, 2] [[1, 2], [3]] [1]
   Console.print(summary<Points>(9.25, 9.50, 9.75))  // false [1, 2] [[1, 2], [3]] [1]
   Console.print(summary((1, 5), (1, 7), (2, 0)))  // false [1, 2] [[1, 2], [3]] [1]
+
+  // The ranges aren't proved for lists of floats, so this fails if a release comes to need that.
+  Console.print(summary<List<F64>>([1.0], [1.0, 0.5], [2.0]))  // false [1, 2] [[1, 2], [3]] [1]
 }
 END
