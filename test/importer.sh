@@ -30,6 +30,7 @@ release_and_run <<'END'
 import local/rankbounds { Item, rank }
 
 type Points = Decimal(2)
+type Rounds = List<List<F64>>
 
 fn summary<Score: Ordered + Copy + Owned>(low: Score, middle: Score, high: Score) -> Text {
   items: List<Item<Int, Score>> = [
@@ -49,8 +50,23 @@ fn main() {
   Console.print(summary(0.5, 1.5, 2.5))  // false [1, 2] [[1, 2], [3]] [1]
   Console.print(summary<Points>(9.25, 9.50, 9.75))  // false [1, 2] [[1, 2], [3]] [1]
   Console.print(summary((1, 5), (1, 7), (2, 0)))  // false [1, 2] [[1, 2], [3]] [1]
-
-  // The ranges aren't proved for lists of floats, so this fails if a release comes to need that.
   Console.print(summary<List<F64>>([1.0], [1.0, 0.5], [2.0]))  // false [1, 2] [[1, 2], [3]] [1]
+  Console.print(summary<Rounds>([[1.0]], [[1.5]], [[2.0]]))  // false [1, 2] [[1, 2], [3]] [1]
+}
+END
+
+# A program that has to prove its own guards can look an item up by its standing's index.
+release_and_run <<'END'
+import local/rankbounds { Item, rank }
+
+must only panic explicitly
+
+fn highs_to_measure(items: [Item<Int, Int>]) -> List<Int> {
+  rank(items, places: 1).worth_measuring().map(it => items[it.index].high)
+}
+
+fn main() {
+  items = [Item { id: 1, low: 0, high: 9 }, Item { id: 2, low: 5, high: 5 }]
+  Console.print("{highs_to_measure(items)}")  // [9]
 }
 END
