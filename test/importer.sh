@@ -70,3 +70,31 @@ fn main() {
   Console.print("{highs_to_measure(items)}")  // [9]
 }
 END
+
+# No release may need a proof about the order of scores, which isn't found for every type. The
+# prover can't follow the order of a recursive record, so that stands for any type. This program has
+# a claim of its own, which makes its release prove the claims on the package's types too.
+release_and_run <<'END'
+import local/rankbounds { Item, Ranking, rank }
+
+data Tally { total: Int, parts: List<Tally> = [] }
+Tally is Ordered
+
+fn rank_tallies(items: [Item<Int, Tally>]) -> Ranking<Int> {
+  claim if succeeds { result.standings.size == items.size }
+
+  rank(items, places: 1)
+}
+
+fn main() {
+  ranking = rank_tallies([
+    Item { id: 1, low: Tally { total: 1 }, high: Tally { total: 3 } },
+    Item { id: 2, low: Tally { total: 2 }, high: Tally { total: 2 } },
+  ])
+
+  Console.print("{ranking.is_decided()}")  // false
+  Console.print("{ranking.with_verdict(:undecided).map(it => it.id)}")  // [1, 2]
+  Console.print("{ranking.tiers().map(tier => tier.map(it => it.id))}")  // [[1, 2]]
+  Console.print("{ranking.worth_measuring().map(it => it.id)}")  // [1]
+}
+END
