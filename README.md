@@ -59,14 +59,14 @@ These hold for any number of items and places. They're proved for Int and F64 sc
 Where the proofs stop:
 - Those about narrowing and measuring take the items to stay in the same order, with the same number of places.
 - The advice is proved to follow its rule of thumb. Nothing shows that this saves measurements.
-- That no call panics is proved when a program that imports the package is released, for the types that it uses. test/importer.sh makes such releases, with Int, F64, Decimal, tuple and list scores.
+- That no call panics is proved when a program that imports the package is released, for the types that it uses. test/importer.sh makes such releases, with Int, F64, Decimal, tuple, list and record scores.
 
 No rule is left to a check at run time.
 
 ## What's only tested
 - **Other types of score.** Examples try Decimals, Durations and tuples, and a NaN inside a tuple.
 - **The text of a failure** has one example.
-- **That an importer can be released.** test/importer.sh releases and runs the example above, and checks what it prints against its comments.
+- **That an importer can be released.** test/importer.sh releases and runs the example above, and checks what it prints against its comments. It does the same for programs with claims and proved guards of their own, and for a type of score whose order the prover can't follow.
 - **Size.** test/large.stet ranks a million items. The time and the memory were measured by hand, and no test or proof limits them.
 
 The tests also check the proved rules against models that share nothing with the claims (tests/model.tests). For every contest of up to four items and three scores, and for generated ones with up to six items, they play out every ending and every result of measuring the advised items. They check the tiers and the advice on generated contests of up to 100 items too.

@@ -10,24 +10,26 @@ pub fn is_ahead<Score: Ordered>(a: Mark<Score>, b: Mark<Score>) -> Bool {
 
 // Marks in order, from the one that's furthest ahead.
 pub type SortedMarks<Score: Ordered> { pub readonly marks: List<Mark<Score>> }
-  claim every mark in @marks { mark.score == mark.score }
-  claim @marks.sorted((a, b) => is_ahead(a, b))
+
+// Whether the marks are free of NaN, and in order. If this were a claim on the type, or a
+// `proved require`, an importer couldn't be released without proving it for its own type of score,
+// and that proof isn't found for every type.
+pub spec fn SortedMarks.are_in_order<Score: Ordered>(self) -> Bool {
+  (every mark in @marks { mark.score == mark.score }) and @marks.sorted((a, b) => is_ahead(a, b))
+}
 
 pub fn SortedMarks.of<Score: Ordered>(take marks: List<Mark<Score>>) -> SortedMarks<Score> {
-  // A NaN has no place in an order.
-  proved require every mark in marks { mark.score == mark.score }
   claim is_permutation(result.marks, old marks)
+  claim if every mark in old marks { mark.score == mark.score } { result.are_in_order() }
 
   marks.sort_with(is_ahead)
   SortedMarks { marks }
 }
 
 pub fn SortedMarks.count_ahead_of<Score: Ordered>(self, mark: Mark<Score>) -> Size {
-  // This follows from the next claim, but it's simple enough to remove the callers' guards. Without
-  // it, the package's `must not panic` stops the release of a program that imports it, which
-  // test/importer.sh checks.
+  // This bound removes the callers' guards, whatever the type of score.
   claim result <= @marks.size
-  claim result == @marks.count(other => is_ahead(other, mark))
+  claim if @are_in_order() { result == @marks.count(other => is_ahead(other, mark)) }
 
   @marks.partition_point(other => is_ahead(other, mark))
 }

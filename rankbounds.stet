@@ -238,11 +238,12 @@ fn Item.has_valid_bounds<Id, Score: Ordered>(self) -> Bool {
 // Each item's best and worst rank. An item does best at its high bound with its rivals at their low
 // ones, and worst the other way round.
 fn rank_ranges<Id, Score: Ordered + Copy>(items: [Item<Id, Score>]) -> List<(Size, Size)> {
-  proved require bounds_are_valid(items)
   claim result.size == items.size
-  claim every index, (best, worst) in result {
-    best == rank_of(best_case(items, index), index)
-      and worst == rank_of(worst_case(items, index), index)
+  claim if bounds_are_valid(items) {
+    every index, (best, worst) in result {
+      best == rank_of(best_case(items, index), index)
+        and worst == rank_of(worst_case(items, index), index)
+    }
   }
 
   lows = List.filled_by(items.size, index => Mark { score: items[index].low, index })
