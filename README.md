@@ -64,7 +64,7 @@ Where the proofs stop:
 No rule is left to a check at run time.
 
 ## What's only tested
-- **Other types of score.** Examples try Decimals, Durations and tuples, and a NaN inside a tuple.
+- **Other types of score.** Generated contests get the same standings with u64, F32, Decimal, Duration, Text, tuple, list and record scores as with Ints. Examples try a NaN inside a tuple.
 - **The text of a failure** has one example.
 - **That an importer can be released.** test/importer.sh releases and runs the example above, and checks what it prints against its comments. It does the same for programs with claims and proved guards of their own, and for a type of score whose order the prover can't follow.
 - **Size.** test/large.stet ranks a million items. The time and the memory were measured by hand, and no test or proof limits them.

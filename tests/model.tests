@@ -233,3 +233,28 @@ test "narrowing bounds never takes back a verdict" (
     }
   }
 }
+
+// The five values have to rise, as the model's five scores do.
+fn check_score_type<Other: Ordered + Copy + Owned>(items: Contest, places: Size, values: [Other]) {
+  others = items.map(item => Item { id: item.id, low: values[item.low], high: values[item.high] })
+  expect rank(others, places).standings == rank(items, places).standings
+}
+
+type Points = Decimal(2)
+
+data Season { wins: Int, average: F64 }
+Season is Ordered
+
+test "other types of score rank as Ints do" (pairs: Pairs, places: Score) {
+  items = contest_of(pairs)
+  check_score_type<u64>(items, places, [0, 1, (1 << 63) - 1, 1 << 63, u64.max_value()])
+  check_score_type<F32>(items, places, [-F32.infinity(), -0.5, 0.0, 0.5, F32.infinity()])
+  check_score_type<Points>(items, places, [-0.01, 0.00, 0.01, 9.99, 10.00])
+  check_score_type<Duration>(items, places, [-1h, -1us, 0s, 1us, 1h])
+  check_score_type<Text>(items, places, ["", "a", "ab", "b", "é"])
+  check_score_type<(Int, Int)>(items, places, [(-1, 9), (0, -1), (0, 0), (0, 9), (1, -9)])
+  check_score_type<List<F64>>(items, places, [[], [-1.0], [0.0], [0.0, -1.0], [1.0]])
+
+  seasons = [(0, 9.5), (1, -0.5), (1, 0.0), (1, 0.5), (2, -9.5)]
+  check_score_type(items, places, seasons.map(((wins, average)) => Season { wins, average }))
+}
