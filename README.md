@@ -39,7 +39,7 @@ When you learn more, narrow the bounds and call `rank` again. demo/main.stet doe
 | `ranking.tiers()` | As many tiers as possible, top first. Each item is sure to finish ahead of all those in later tiers. A tier is listed by best rank, and then in the order given. |
 | `ranking.worth_measuring()` | The undecided items whose bounds aren't yet equal. First comes the one whose range must lose the most ranks to get either verdict, then the one with the shorter range, then the one listed first. That order is a rule of thumb, and may not take the fewest measurements. |
 
-- A score is any ordered type, such as Int, F64, a Decimal or a tuple. Both bounds are included, and a float's may be infinite. If lower is better, pass `low: -slowest, high: -fastest`.
+- A score is any ordered type, such as Int, F64, a Decimal or a tuple. Both bounds are included, and a float's may be infinite. If lower is better, pass `low: -slowest, high: -fastest`. That needs a score that can be negated, so turn an unsigned number into a wider signed one, or a Moment into a Duration, and negate each part of a tuple. Negating `Int.min_value()` overflows.
 - An id is any value that can be copied. It's only a label, so ids may repeat.
 - Each score is taken to be free of the others. If yours are linked, as by a shared pool of votes, the ranges and certain verdicts still hold, but a range may be wider than it need be.
 - Both ends of a range can be reached, but a tie may rule out a rank between them. If the second and third items tie, the first can't finish between them.

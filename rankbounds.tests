@@ -53,6 +53,11 @@ test "a score may be a Decimal or a Duration" {
   expect ranges([(1s, 3s), (2s, 2s)]) == [(1, 2), (1, 2)]
 }
 
+test "with negated times, the fastest ranks highest" {
+  times = [(58s, 61s), (50s, 55s), (60s, 60s)]
+  expect ranges(times.map(((fastest, slowest)) => (-slowest, -fastest))) == [(2, 3), (1, 1), (2, 3)]
+}
+
 test "the first item with crossed bounds is refused" {
   expect ranges([(1, 2), (4, 3), (9, 0)]) fails InvalidBounds { index: 1 }
   expect "{InvalidBounds { index: 1 }}".starts_with("the item at index 1 has a low bound above")
