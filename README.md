@@ -28,7 +28,7 @@ fn main() {
 
 When you learn more, narrow the bounds and call `rank` again. demo/main.stet does that until a contest is decided. Build it with `stet build demo/main.stet -o tmp/demo`.
 
-**The tie rule.** A higher score ranks higher, and rank 1 is the top. Of two equal scores, the item that is listed first ranks higher, so no rank is shared. Keep the items in the same order from one call to the next.
+**The tie rule.** A higher score ranks higher, and rank 1 is the top. Of two equal scores, the item that is listed first ranks higher, so no rank is shared. Keep the items in the same order from one call to the next, or a certain verdict that rests on a tie can be reversed.
 
 | Call | What it gives |
 |-|-|
@@ -41,7 +41,7 @@ When you learn more, narrow the bounds and call `rank` again. demo/main.stet doe
 
 - A score is any ordered type, such as Int, F64, a Decimal or a tuple. Both bounds are included, and a float's may be infinite. If lower is better, pass `low: -slowest, high: -fastest`. That needs a score that can be negated, so turn an unsigned number into a wider signed one, or a Moment into a Duration, and negate each part of a tuple. Negating `Int.min_value()` overflows.
 - An id is any value that can be copied. It's only a label, so ids may repeat.
-- Each score is taken to be free of the others. If yours are linked, as by a shared pool of votes, the ranges and certain verdicts still hold, but a range may be wider than it need be.
+- Each score is taken to be free of the others. If yours are linked, as by a shared pool of votes, the ranges and certain verdicts still hold, but a range may be wider than it need be, and an undecided item may really be settled.
 - Both ends of a range can be reached, but a tie may rule out a rank between them. If the second and third items tie, the first can't finish between them.
 - It takes O(n log n) time. A million items, with their tiers and advice, take about half a second and 200 MB.
 
@@ -58,7 +58,7 @@ These hold for any number of items and places. They're proved for Int and F64 sc
 
 Where the proofs stop:
 - Those about narrowing and measuring take the items to stay in the same order, with the same number of places.
-- The advice is proved to follow its rule of thumb. Nothing shows that this saves measurements.
+- The advice is proved to follow its rule of thumb. That needn't save measurements. With one place, and bounds of very different widths, it can take more on average than measuring in the order given. NOTES.md has the figures.
 - That no call panics is proved when a program that imports the package is released, for the types that it uses. test/importer.sh makes such releases, with Int, F64, Decimal, tuple, list and record scores.
 
 No rule is left to a check at run time.
