@@ -58,7 +58,7 @@ These hold for any number of items and places. They're proved for Int and F64 sc
 
 Where the proofs stop:
 - Those about narrowing and measuring take the items to stay in the same order, with the same number of places.
-- The advice is proved to follow its rule of thumb. That needn't save measurements. With one place, and bounds of very different widths, it can take more on average than measuring in the order given. NOTES.md has the figures.
+- The advice is proved to follow its rule of thumb. That needn't save measurements. With one place, and bounds of very different widths, it can take more on average than measuring in the order given.
 - That no call panics is proved when a program that imports the package is released, for the types that it uses. test/importer.sh makes such releases, with Int, F64, Decimal, tuple, list and record scores.
 
 No rule is left to a check at run time.
