@@ -98,3 +98,27 @@ fn main() {
   Console.print("{ranking.worth_measuring().map(it => it.id)}")  // [1]
 }
 END
+
+# A program may compare rankings, use them as keys, build a standing, and rely on the advice's claims.
+release_and_run <<'END'
+import local/rankbounds { Item, Ranking, Standing, is_more_worth_measuring, rank }
+
+fn advise(items: [Item<Int, Int>]) -> List<Standing<Int>> {
+  claim if succeeds { every it in result { it.verdict == :undecided and not it.is_exact } }
+  claim if succeeds and result.size > 1 { is_more_worth_measuring(result[0], result[1], 1) }
+
+  rank(items, places: 1).worth_measuring()
+}
+
+fn main() {
+  items = [Item { id: 1, low: 0, high: 9 }, Item { id: 2, low: 5, high: 5 }]
+  Console.print("{rank(items, places: 1) == rank(items, places: 2)}")  // false
+
+  var seen = Set<Ranking<Int>>()
+  seen.add(rank(items, places: 1))
+  Console.print("{seen.has(rank(items, places: 1))}")  // true
+
+  wide = Standing { id: 1, index: 0, best: 1, worst: 2, verdict: :undecided, is_exact: false }
+  Console.print("{advise(items) == [wide]}")  // true
+}
+END
