@@ -37,7 +37,16 @@ When you learn more, narrow the bounds and call `rank` again. demo/main.stet doe
 | `ranking.with_verdict(v)` | The standings that are `:certainly_in`, `:certainly_out` or `:undecided`, in the order given. |
 | `ranking.is_decided()` | Whether nobody is undecided. The order of the top places may still be open. |
 | `ranking.tiers()` | As many tiers as possible, top first. Each item is sure to finish ahead of all those in later tiers. A tier is listed by best rank, and then in the order given. |
-| `ranking.worth_measuring()` | The undecided items whose bounds aren't yet equal. First comes the one whose range must lose the most ranks to get either verdict, then the one with the shorter range, then the one listed first. That order is a rule of thumb, and may not take the fewest measurements. |
+| `ranking.worth_measuring()` | The undecided items whose bounds aren't yet equal, in the order below. |
+
+**The order of the advice** is a rule of thumb, and may not take the fewest measurements. An item's distance to out is `places + 1 - best`, and its distance to in is `worst - places`.
+
+1. The item whose smaller distance is greater comes first.
+2. Among items that are equal on that, first come those whose distance to out is no more than their distance to in, by highest high bound.
+3. Then come the rest of them, by lowest low bound.
+4. Where the bounds being compared are equal, the item listed first comes first.
+
+**Good to know.**
 
 - A score is any ordered type, such as Int, F64, a Decimal or a tuple. Both bounds are included, and a float's may be infinite. If lower is better, pass `low: -slowest, high: -fastest`. That needs a score that can be negated, so turn an unsigned number into a wider signed one, or a Moment into a Duration, and negate each part of a tuple. Negating `Int.min_value()` overflows.
 - An id is any value that can be copied. It's only a label, so ids may repeat.

@@ -70,13 +70,7 @@ pub spec fn ranks_to_lose<Id>(standing: Standing<Id>, places: Int) -> Int {
   min(ranks.count(place => place <= places), ranks.count(place => place > places))
 }
 
-// The order of the advice: further from a verdict, then fewer possible ranks, then listed first.
+// All that two standings show of the order of the advice: `a` is at least as far from a verdict.
 pub spec fn is_more_worth_measuring<Id>(a: Standing<Id>, b: Standing<Id>, places: Int) -> Bool {
-  if ranks_to_lose(a, places) != ranks_to_lose(b, places) {
-    ranks_to_lose(a, places) > ranks_to_lose(b, places)
-  } else if a.worst - a.best != b.worst - b.best {
-    a.worst - a.best < b.worst - b.best
-  } else {
-    a.index < b.index
-  }
+  ranks_to_lose(a, places) >= ranks_to_lose(b, places)
 }

@@ -5,7 +5,7 @@
 
 pub module
 
-part meaning, lemmas
+part advice, meaning, lemmas
 
 must not panic
 
@@ -38,13 +38,21 @@ InvalidBounds is Shown {
 }
 
 // The standings are in the order that the items were given.
-pub type Ranking<Id> { pub readonly places: Size, pub readonly standings: List<Standing<Id>> }
+pub type Ranking<Id> {
+  pub readonly places: Size,
+  pub readonly standings: List<Standing<Id>>,
+  advice: List<Size>,  // The indexes of the items that are worth measuring, in order.
+}
   // An importer's release proves these for its own type of score, so keep them simple. One such as
   // best <= worst rests on the whole proof of the ranges, which isn't found for every type.
   claim every index, standing in @standings { standing.index == index }
   claim every standing in @standings {
     if standing.verdict == :undecided { standing.best <= @places < standing.worst }
   }
+  claim every index in @advice { index < @standings.size }
+
+// Two rankings are equal if they have the same places, standings and advice.
+Ranking is Equal
 
 // Works out the best and the worst rank of each item, and whether it makes the top `places`. It
 // takes O(n log n) time.
@@ -131,7 +139,8 @@ pub fn rank<Id: Copy, Score: Ordered + Copy>(items: [Item<Id, Score>], places: S
     cases_are_extremes(items, scores)
   }
 
-  Ranking { places, standings }
+  advice = order_advice(items, standings, places)
+  Ranking { places, standings, advice }
 }
 
 // The items that have this verdict, in the order that they were given.
@@ -194,8 +203,9 @@ pub fn Ranking.tiers<Id: Copy>(self) -> List<List<Standing<Id>>> {
 }
 
 // The undecided items that aren't exact yet, starting with the one that's most worth measuring.
-// Those furthest from a verdict come first, then those with fewer possible ranks, then those listed
-// first.
+// Those furthest from a verdict come first. Among equals, first come those at least as near to out
+// as to in, by highest high bound, and then the rest, by lowest low bound. If those bounds are
+// equal, the item listed first comes first.
 pub fn Ranking.worth_measuring<Id: Copy>(self) -> List<Standing<Id>> {
   claim is_permutation(
     result,
@@ -208,21 +218,7 @@ pub fn Ranking.worth_measuring<Id: Copy>(self) -> List<Standing<Id>> {
     }
   }
 
-  var open = @standings.filter(standing => standing.verdict == :undecided and not standing.is_exact)
-  open.sort_by(standing => (-standing.distance_to_verdict(@places), standing.worst - standing.best))
-  prove every standing in open {
-    ranks_to_lose(standing, @places) == standing.distance_to_verdict(@places)
-  } by {
-    count_ranks_around(standing.best, standing.worst + 1, @places)
-  }
-
-  open
-}
-
-// How many ranks an undecided item's range has to lose, at its nearer end, to clear the cut-off. If
-// that's few, measuring other items may well settle this one for free.
-fn Standing.distance_to_verdict(self, places: Size) -> Int {
-  min(places + 1 - @best, @worst - places)
+  @advice.map(index => @standings[index])
 }
 
 fn verdict_of(best: Size, worst: Size, places: Size) -> Verdict {

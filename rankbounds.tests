@@ -120,14 +120,14 @@ test "the tie rule settles tiers too" {
 
 test "no items make no tiers" { expect tier_ids([]).is_empty() }
 
-fn to_measure(bounds: [(Int, Int)], places: Size) -> List<Int> {
+fn to_measure<Score: Ordered + Copy + Owned>(bounds: [(Score, Score)], places: Size) -> List<Int> {
   ids(rank(items_of(bounds), places).worth_measuring())
 }
 
 test "the item that is furthest from a verdict is measured first" {
   // The ranges are 1 to 3, 2 to 4, 1 to 4 and 1 to 4. Only the last two are two ranks from a
   // verdict.
-  expect to_measure([(6, 9), (0, 4), (3, 7), (1, 8)], 2) == [2, 3, 0, 1]
+  expect to_measure([(6, 9), (0, 4), (3, 7), (1, 8)], 2) == [3, 2, 1, 0]
 }
 
 // The advice for two items, ranked among exact rivals that score 10, 20 and so on up to 1000.
@@ -142,17 +142,73 @@ test "one more rank of distance counts, however far from a verdict both items ar
   expect to_measure_among_rivals((205, 805), (195, 815), places: 50) == [1, 0]
 }
 
-test "at the same distance, the item with fewer possible ranks is measured first" {
-  expect to_measure([(0, 9), (6, 8), (1, 2)], 1) == [1, 0]
-
-  // The ranges are 21 to 53 and 41 to 53, so only their best ranks tell them apart.
-  expect to_measure_among_rivals((495, 805), (495, 605), places: 50) == [1, 0]
+test "of items that are nearer to out, the highest high bound is measured first" {
+  expect to_measure([(49, 51), (0, 100)], 1) == [1, 0]
+  expect to_measure([("m", "n"), ("a", "z")], 1) == [1, 0]
 }
 
-test "at the same distance and with as many ranks, the item listed first is measured first" {
+test "of items that are nearer to in, the lowest low bound is measured first" {
+  expect to_measure([(40, 60), (30, 70), (0, 50)], 2) == [2, 1, 0]
+}
+
+test "at the same distance, an item that is nearer to out is measured before one nearer to in" {
+  bounds = [(10, 30), (20, 60), (25, 70), (50, 90), (0, 22)]
+  expect ranges(bounds) == [(2, 5), (1, 5), (1, 4), (1, 3), (3, 5)]
+  expect to_measure(bounds, 2) == [2, 1, 0, 3]
+
   // The ranges are 48 to 60 and 41 to 53.
   expect to_measure_among_rivals((425, 535), (495, 605), places: 50) == [0, 1]
-  expect to_measure_among_rivals((495, 605), (425, 535), places: 50) == [0, 1]
+  expect to_measure_among_rivals((495, 605), (425, 535), places: 50) == [1, 0]
+}
+
+test "the number of possible ranks doesn't count" {
+  expect to_measure([(0, 9), (6, 8), (1, 2)], 1) == [0, 1]
+
+  // The ranges are 21 to 53 and 41 to 53, so only their best ranks tell them apart.
+  expect to_measure_among_rivals((495, 805), (495, 605), places: 50) == [0, 1]
+  expect to_measure_among_rivals((495, 605), (495, 805), places: 50) == [0, 1]
+}
+
+test "where the bounds that are compared are equal, the item listed first is measured first" {
+  expect to_measure([(5, 9), (0, 9), (7, 7), (3, 9)], 1) == [0, 1, 3]
+  expect to_measure([(0, 5), (0, 9), (0, 7)], 2) == [0, 1, 2]
+}
+
+test "the two zeros of a float are equal bounds for the advice" {
+  expect to_measure([(-1.0, -0.0), (-2.0, 0.0), (-F64.infinity(), F64.infinity())], 1) == [2, 0, 1]
+
+  // A long list may be sorted in another way than a short one.
+  count = each(3, 100, 5000)
+  zeros = List.filled_by(count, index => if index % 2 == 0 { 0.0 } else { -0.0 })
+  as_listed = List.filled_by(count, index => Int(index))
+  expect to_measure(zeros.map(zero => (-1.0, zero)), 1) == as_listed
+  expect to_measure(zeros.map(zero => (zero, 1.0)), count - 1) == as_listed
+}
+
+test "the advice can compare bounds that are as wide as their type" {
+  bounds = [(0, 1), (-1, 2), (Int.min_value(), Int.max_value())]
+  expect to_measure(bounds, each(1, 2)) == [2, 1, 0]
+}
+
+test "halving the wide item twice decides a contest against a narrow one" {
+  var items = items_of([(400, 600), (0, 1000)]), measured = List<Item<Int, Int>>()
+  scores = [500, 900]
+  while rank(items, 1).worth_measuring().first() is some(next) {
+    edit item = items[next.index]
+    middle = (item.low + item.high) / 2
+    if scores[next.index] <= middle { item.high = middle } else { item.low = middle + 1 }
+    measured.push(item)
+  }
+
+  expect measured == [Item { id: 1, low: 501, high: 1000 }, Item { id: 1, low: 751, high: 1000 }]
+  expect rank(items, 1).is_decided()
+}
+
+test "rankings are equal if their places, standings and advice are" {
+  ranking = rank(items_of([(49, 51), (0, 100)]), 1)
+  swapped = rank(items_of([(0, 100), (49, 51)]), 1)
+  expect ranking == rank(items_of([(4, 6), (1, 9)]), 1)
+  expect ranking.standings == swapped.standings and ranking != swapped
 }
 
 test "an exact item isn't worth measuring, even if it's undecided" {
@@ -161,5 +217,5 @@ test "an exact item isn't worth measuring, even if it's undecided" {
 }
 
 test "a decided item isn't worth measuring, however wide it is" {
-  expect to_measure([(10, 1000), (0, 5), (3, 8), (-1000, -1)], 2) == [1, 2]
+  expect to_measure([(10, 1000), (0, 5), (3, 8), (-1000, -1)], 2) == [2, 1]
 }

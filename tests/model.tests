@@ -97,7 +97,7 @@ fn expect_tiers(items: Contest, expected: [List<Int>]) {
 // To get a verdict, a range has to lose all its ranks on one side of the cut-off.
 fn check_advice(items: Contest, places: Size) {
   ranking = rank(items, places)
-  var expected = List<(Int, Int, Int)>()
+  var expected = List<(Int, (Int, Int), Int)>()
   for id, standing in ranking.standings {
     var inside = 0, outside = 0
     for place in standing.best..=standing.worst {
@@ -105,7 +105,8 @@ fn check_advice(items: Contest, places: Size) {
     }
 
     if inside > 0 and outside > 0 and items[id].low < items[id].high {
-      expected.push((-min(inside, outside), inside + outside, id))
+      tie_break = if inside <= outside { (0, -items[id].high) } else { (1, items[id].low) }
+      expected.push((-min(inside, outside), tie_break, id))
     }
   }
 
@@ -238,6 +239,7 @@ test "narrowing bounds never takes back a verdict" (
 fn check_score_type<Other: Ordered + Copy + Owned>(items: Contest, places: Size, values: [Other]) {
   others = items.map(item => Item { id: item.id, low: values[item.low], high: values[item.high] })
   expect rank(others, places).standings == rank(items, places).standings
+  expect rank(others, places).worth_measuring() == rank(items, places).worth_measuring()
 }
 
 type Points = Decimal(2)
@@ -245,8 +247,7 @@ type Points = Decimal(2)
 data Season { wins: Int, average: F64 }
 Season is Ordered
 
-test "other types of score rank as Ints do" (pairs: Pairs, places: Score) {
-  items = contest_of(pairs)
+fn check_score_types(items: Contest, places: Size) {
   check_score_type<u64>(items, places, [0, 1, (1 << 63) - 1, 1 << 63, u64.max_value()])
   check_score_type<F32>(items, places, [-F32.infinity(), -0.5, 0.0, 0.5, F32.infinity()])
   check_score_type<Points>(items, places, [-0.01, 0.00, 0.01, 9.99, 10.00])
@@ -257,4 +258,16 @@ test "other types of score rank as Ints do" (pairs: Pairs, places: Score) {
 
   seasons = [(0, 9.5), (1, -0.5), (1, 0.0), (1, 0.5), (2, -9.5)]
   check_score_type(items, places, seasons.map(((wins, average)) => Season { wins, average }))
+}
+
+test "other types of score rank as Ints do" (pairs: Pairs, places: Score) {
+  check_score_types(contest_of(pairs), places)
+}
+
+// How a list is sorted depends on both its length and the type of its keys.
+test "other types of score rank as Ints do in a large contest" (seed: u64) {
+  var rng = random.new(seed)
+  items =
+    contest_of(List.filled_by(rng.below(100), _ => (Score(rng.below(5)), Score(rng.below(5)))))
+  check_score_types(items, rng.below(items.size + 1))
 }
