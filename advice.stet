@@ -1,53 +1,104 @@
-// Works out the order of the advice. `rank` does that, since a Ranking doesn't keep the bounds.
+// Breaks the advice's ties by the bounds. `rank` does that, since a Ranking doesn't keep them.
 
 part of rankbounds
 
-// An item that's worth measuring, with its distance to the nearer verdict, and the bound that
-// breaks a tie on that.
-data Candidate<Score> { index: Size, distance: Int, bound: Score }
-
-// The indexes of the undecided items that aren't exact, from the one most worth measuring.
-fn order_advice<Id, Score: Ordered + Copy>(
+// Each item's turn among those that are as far from a verdict, where a lower number goes first. An
+// item that isn't worth measuring gets 0.
+fn tie_breaks_of<Id, Score: Ordered + Copy>(
   items: [Item<Id, Score>],
   standings: [Standing<Id>],
   places: Size,
 ) -> List<Size> {
-  var nearer_out = List<Candidate<Score>>(), nearer_in = List<Candidate<Score>>()
-  for index, standing in standings {
-    if standing.verdict != :undecided or standing.is_exact { continue }
+  require standings.size == items.size
+  claim result.size == items.size
+  claim if are_standings_of(standings, items) { are_tie_breaks(result, items, standings, places) }
 
-    // These are how many ranks its range has to lose to get each verdict. If either is small,
-    // measuring other items may well settle this one for free.
-    to_out = places + 1 - standing.best
-    to_in = standing.worst - places
-    if to_out <= to_in {
-      nearer_out.push(Candidate { index, distance: to_out, bound: items[index].high })
+  var highs = List<Mark<Score>>(), lows = List<Mark<Score>>()
+  for index, standing in standings {
+    // An importer's release needs these two, to prove `turns[mark.index]` for any type of score.
+    invariant every mark in highs { 0 <= mark.index < index }
+    invariant every mark in lows { 0 <= mark.index < index }
+    invariant are_marks_of(highs, items, standings[..index], places, lean_out: true)
+    invariant are_marks_of(lows, items, standings[..index], places, lean_out: false)
+
+    if not standing.is_worth_measuring() { continue }
+    if standing.distance_to_out(places) <= standing.distance_to_in(places) {
+      highs.push(Mark { score: items[index].high, index })
     } else {
-      nearer_in.push(Candidate { index, distance: to_in, bound: items[index].low })
+      lows.push(Mark { score: items[index].low, index })
     }
   }
 
-  // The sort is stable, so items at the same distance stay in the order of their bounds.
-  var candidates = highest_first(nearer_out) + lowest_first(nearer_in)
-  candidates.sort_by_int(candidate => -candidate.distance)
-  candidates.map(candidate => candidate.index)
+  in_order = highest_first(highs) + lowest_first(lows)
+  prove every mark in in_order { 0 <= mark.index < items.size }
+  prove every index, standing in standings {
+    if standing.is_worth_measuring() {
+      any mark in in_order { mark.index == index }
+    }
+  }
+
+  prove if are_standings_of(standings, items) {
+    every later in 0..in_order.size {
+      every earlier in 0..later {
+        wins_tie(
+          items,
+          standings[in_order[earlier].index],
+          standings[in_order[later].index],
+          places,
+        )
+      }
+    }
+  }
+
+  var turns = List.filled(items.size, Size(0))
+  for turn, mark in in_order {
+    invariant every done in in_order[..turn] {
+      turns[done.index] < turn and in_order[turns[done.index]].index == done.index
+    }
+
+    turns[mark.index] = turn
+  }
+
+  turns
 }
 
-// Those with equal bounds stay in the same order.
-fn lowest_first<Score: Ordered + Copy>(
-  take candidates: List<Candidate<Score>>,
-) -> List<Candidate<Score>> {
-  candidates.sort_by(candidate => candidate.bound)
-  candidates
+fn Standing.is_worth_measuring(self) -> Bool { @verdict == :undecided and not @is_exact }
+
+// How many ranks an undecided item's range has to lose, at its nearer end, to clear the cut-off. If
+// that's few, measuring other items may well settle this one for free.
+fn Standing.distance_to_verdict(self, places: Size) -> Int {
+  min(@distance_to_out(places), @distance_to_in(places))
 }
 
-// Not every score can be negated, and `sort_with` is slower, so this sorts the list backward. Those
-// with equal bounds are reversed twice, and so stay in the same order.
-fn highest_first<Score: Ordered + Copy>(
-  take candidates: List<Candidate<Score>>,
-) -> List<Candidate<Score>> {
-  candidates.reverse()
-  candidates.sort_by(candidate => candidate.bound)
-  candidates.reverse()
-  candidates
+fn Standing.distance_to_out(self, places: Size) -> Int { places + 1 - @best }
+
+fn Standing.distance_to_in(self, places: Size) -> Int { @worst - places }
+
+// Marks with equal scores stay in the same order.
+fn lowest_first<Score: Ordered + Copy>(take marks: List<Mark<Score>>) -> List<Mark<Score>> {
+  claim is_permutation(result, old marks)
+  claim if are_ready_to_sort(old marks) {
+    result.strictly_sorted(
+      (a, b) => a.score < b.score or (a.score == b.score and a.index < b.index)
+    )
+  }
+
+  marks.sort_by(mark => mark.score)
+  marks
+}
+
+// Not every score can be negated, and `sort_with` is slower, so this sorts the list backward. Marks
+// with equal scores are reversed twice, and so stay in the same order.
+fn highest_first<Score: Ordered + Copy>(take marks: List<Mark<Score>>) -> List<Mark<Score>> {
+  claim is_permutation(result, old marks)
+  claim if are_ready_to_sort(old marks) {
+    result.strictly_sorted(
+      (a, b) => a.score > b.score or (a.score == b.score and a.index < b.index)
+    )
+  }
+
+  marks.reverse()
+  marks.sort_by(mark => mark.score)
+  marks.reverse()
+  marks
 }

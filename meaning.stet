@@ -74,3 +74,41 @@ pub spec fn ranks_to_lose<Id>(standing: Standing<Id>, places: Int) -> Int {
 pub spec fn is_more_worth_measuring<Id>(a: Standing<Id>, b: Standing<Id>, places: Int) -> Bool {
   ranks_to_lose(a, places) >= ranks_to_lose(b, places)
 }
+
+// Whether an item's distance to out is no more than its distance to in.
+spec fn leans_out<Id>(standing: Standing<Id>, places: Int) -> Bool {
+  places + 1 - standing.best <= standing.worst - places
+}
+
+// Whether `a` is advised before `b`, if they're equally far from a verdict.
+spec fn wins_tie<Id, Score: Ordered>(
+  items: [Item<Id, Score>],
+  a: Standing<Id>,
+  b: Standing<Id>,
+  places: Int,
+) -> Bool {
+  require a.index < items.size, b.index < items.size
+
+  if leans_out(a, places) != leans_out(b, places) {
+    leans_out(a, places)
+  } else if leans_out(a, places) and items[a.index].high != items[b.index].high {
+    items[a.index].high > items[b.index].high
+  } else if not leans_out(a, places) and items[a.index].low != items[b.index].low {
+    items[a.index].low < items[b.index].low
+  } else {
+    a.index < b.index
+  }
+}
+
+// The whole order of the advice: further from a verdict, and then by the bounds.
+pub spec fn is_advised_before<Id, Score: Ordered>(
+  items: [Item<Id, Score>],
+  a: Standing<Id>,
+  b: Standing<Id>,
+  places: Int,
+) -> Bool {
+  require a.index < items.size, b.index < items.size
+
+  ranks_to_lose(a, places) > ranks_to_lose(b, places)
+    or (ranks_to_lose(a, places) == ranks_to_lose(b, places) and wins_tie(items, a, b, places))
+}

@@ -3,8 +3,8 @@
 part proofs/places, proofs/tiers
 
 import ./rankbounds {
-  Item, Ranking, Standing, best_case, bounds_are_valid, is_outcome, is_unbroken, rank, rank_of,
-  worst_case,
+  Item, Ranking, Standing, best_case, bounds_are_valid, is_advised_before, is_outcome, is_unbroken,
+  rank, rank_of, worst_case,
 }
 
 // Whether these are the same items, each with valid bounds that lie within those it had before.
@@ -98,6 +98,22 @@ fn read_verdicts<Score: Ordered + Copy>(items: [Item<Text, Score>], places: Size
   prove is_outcome(items, lows)
   proof count_certainly_in(ranking.standings, lows, places)
   ranking
+}
+
+// The advice is in order, by the bounds that were given.
+fn read_advice<Score: Ordered + Copy>(
+  items: [Item<Text, Score>],
+  places: Size,
+) -> List<Standing<Text>> {
+  claim if bounds_are_valid(items) {
+    succeeds and every later in 0..result.size {
+      every earlier in 0..later {
+        is_advised_before(items, result[earlier], result[later], places)
+      }
+    }
+  }
+
+  rank(items, places).worth_measuring()
 }
 
 // Whether each of these standings' items has equal bounds.
@@ -300,6 +316,7 @@ fn split_into_tiers<Score: Ordered + Copy>(
 pub fn use_with_ints(before: [Item<Text, Int>], after: [Item<Text, Int>], places: Size) {
   _ = rank_twice(before, after, places)
   _ = read_verdicts(before, places)
+  _ = read_advice(before, places)
   _ = measure_the_advised(before, after, places)
   _ = measure_the_others(before, after, places)
   _ = split_into_tiers(before, places)
@@ -308,6 +325,7 @@ pub fn use_with_ints(before: [Item<Text, Int>], after: [Item<Text, Int>], places
 pub fn use_with_floats(before: [Item<Text, F64>], after: [Item<Text, F64>], places: Size) {
   _ = rank_twice(before, after, places)
   _ = read_verdicts(before, places)
+  _ = read_advice(before, places)
   _ = measure_the_advised(before, after, places)
   _ = measure_the_others(before, after, places)
   _ = split_into_tiers(before, places)

@@ -5,7 +5,7 @@
 
 pub module
 
-part advice, meaning, lemmas
+part advice, meaning, lemmas, proofs/advice
 
 must not panic
 
@@ -41,17 +41,16 @@ InvalidBounds is Shown {
 pub type Ranking<Id> {
   pub readonly places: Size,
   pub readonly standings: List<Standing<Id>>,
-  advice: List<Size>,  // The indexes of the items that are worth measuring, in order.
-}
+  tie_breaks: List<Size>,  // What the advice needs to know about each item's bounds.
+} where tie_breaks.size == standings.size
   // An importer's release proves these for its own type of score, so keep them simple. One such as
   // best <= worst rests on the whole proof of the ranges, which isn't found for every type.
   claim every index, standing in @standings { standing.index == index }
   claim every standing in @standings {
     if standing.verdict == :undecided { standing.best <= @places < standing.worst }
   }
-  claim every index in @advice { index < @standings.size }
 
-// Two rankings are equal if they have the same places, standings and advice.
+// This lets importers compare rankings, despite the private field. Equal ones give the same advice.
 Ranking is Equal
 
 // Works out the best and the worst rank of each item, and whether it makes the top `places`. It
@@ -117,6 +116,11 @@ pub fn rank<Id: Copy, Score: Ordered + Copy>(items: [Item<Id, Score>], places: S
     }
   }
 
+  // From this, proved.stet shows that the advice is in order.
+  claim if succeeds {
+    are_tie_breaks(result.tie_breaks, items, result.standings, places)
+  }
+
   if items.find_where(item => not item.has_valid_bounds()) is some(index) {
     fail InvalidBounds { index }
   }
@@ -139,8 +143,8 @@ pub fn rank<Id: Copy, Score: Ordered + Copy>(items: [Item<Id, Score>], places: S
     cases_are_extremes(items, scores)
   }
 
-  advice = order_advice(items, standings, places)
-  Ranking { places, standings, advice }
+  tie_breaks = tie_breaks_of(items, standings, places)
+  Ranking { places, standings, tie_breaks }
 }
 
 // The items that have this verdict, in the order that they were given.
@@ -218,7 +222,26 @@ pub fn Ranking.worth_measuring<Id: Copy>(self) -> List<Standing<Id>> {
     }
   }
 
-  @advice.map(index => @standings[index])
+  claim every later in 0..result.size {
+    every earlier in 0..later {
+      spec (a, b) = (result[earlier], result[later])
+      if ranks_to_lose(a, @places) == ranks_to_lose(b, @places) {
+        a.index != b.index and @tie_breaks[a.index] <= @tie_breaks[b.index]
+      }
+    }
+  }
+
+  // Sorts are stable, so the first one breaks the second's ties.
+  var open = @standings.filter(standing => standing.is_worth_measuring())
+  open.sort_by_int(standing => @tie_breaks[standing.index])
+  open.sort_by_int(standing => -standing.distance_to_verdict(@places))
+  prove every standing in open {
+    ranks_to_lose(standing, @places) == standing.distance_to_verdict(@places)
+  } by {
+    count_ranks_around(standing.best, standing.worst + 1, @places)
+  }
+
+  open
 }
 
 fn verdict_of(best: Size, worst: Size, places: Size) -> Verdict {

@@ -204,7 +204,7 @@ test "halving the wide item twice decides a contest against a narrow one" {
   expect rank(items, 1).is_decided()
 }
 
-test "rankings are equal if their places, standings and advice are" {
+test "rankings are compared by their advice too, but not by the bounds themselves" {
   ranking = rank(items_of([(49, 51), (0, 100)]), 1)
   swapped = rank(items_of([(0, 100), (49, 51)]), 1)
   expect ranking == rank(items_of([(4, 6), (1, 9)]), 1)
