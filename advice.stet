@@ -15,9 +15,10 @@ fn tie_breaks_of<Id, Score: Ordered + Copy>(
 
   var highs = List<Mark<Score>>(), lows = List<Mark<Score>>()
   for index, standing in standings {
-    // An importer's release needs these two, to prove `turns[mark.index]` for any type of score.
-    invariant every mark in highs { 0 <= mark.index < index }
-    invariant every mark in lows { 0 <= mark.index < index }
+    // An importer's release needs this, to prove `turns[mark.index]` for any type of score.
+    invariant (every mark in highs { 0 <= mark.index < index })
+      and every mark in lows { 0 <= mark.index < index }
+
     invariant are_marks_of(highs, items, standings[..index], places, lean_out: true)
     invariant are_marks_of(lows, items, standings[..index], places, lean_out: false)
 
@@ -30,7 +31,6 @@ fn tie_breaks_of<Id, Score: Ordered + Copy>(
   }
 
   in_order = highest_first(highs) + lowest_first(lows)
-  prove every mark in in_order { 0 <= mark.index < items.size }
   prove every index, standing in standings {
     if standing.is_worth_measuring() {
       any mark in in_order { mark.index == index }

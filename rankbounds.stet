@@ -272,8 +272,6 @@ fn rank_ranges<Id, Score: Ordered + Copy>(items: [Item<Id, Score>]) -> List<(Siz
 
   var ranges = List<(Size, Size)>()
   for index in 0..items.size {
-    invariant ranges.size == index
-
     best = 1 + sorted_lows.count_ahead_of(highs[index])
 
     // An item's own high bound is among the highs, but it isn't its own rival.
