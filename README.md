@@ -39,15 +39,26 @@ When you learn more, narrow the bounds and call `rank` again. demo/main.stet doe
 | `ranking.tiers()` | As many tiers as possible, top first. Each item is sure to finish ahead of all those in later tiers. A tier is listed by best rank, and then in the order given. |
 | `ranking.worth_measuring()` | The undecided items whose bounds aren't yet equal, in the order below. |
 
-**The order of the advice** is a rule of thumb, and may not take the fewest measurements. An item's distance to out is `places + 1 - best`, and its distance to in is `worst - places`.
+## The order of the advice
+The order is a rule of thumb, and may not take the fewest measurements. An item's distance to out is `places + 1 - best`, and its distance to in is `worst - places`.
 
 1. The item whose smaller distance is greater comes first.
 2. Among items that are equal on that, first come those whose distance to out is no more than their distance to in, by highest high bound.
 3. Then come the rest of them, by lowest low bound.
 4. Where the bounds being compared are equal, the item listed first comes first.
 
-**Good to know.**
+These are the mean numbers of measurements that decided 500 random contests of 50 items, with widths up to ten times apart, ranking again after each one. A measurement either halves an item's bounds or makes it exact. `stet run test/savings.stet` prints the rows. Your contests may differ.
 
+| Measurement | Places | Taking the first advised | Taking the advised in list order |
+|-|-|-|-|
+| halving | 1 | 15.1 | 46.0 |
+| halving | 3 | 29.9 | 93.6 |
+| halving | 10 | 51.9 | 171.6 |
+| exact | 1 | 6.1 | 10.2 |
+| exact | 3 | 12.1 | 17.9 |
+| exact | 10 | 22.1 | 29.2 |
+
+## Good to know
 - A score is any ordered type, such as Int, F64, a Decimal or a tuple. Both bounds are included, and a float's may be infinite. If lower is better, pass `low: -slowest, high: -fastest`. That needs a score that can be negated, so turn an unsigned number into a wider signed one, or a Moment into a Duration, and negate each part of a tuple. Negating `Int.min_value()` overflows.
 - An id is any value that can be copied. It's only a label, so ids may repeat.
 - Each score is taken to be free of the others. If yours are linked, as by a shared pool of votes, the ranges and certain verdicts still hold, but a range may be wider than it need be, and an undecided item may really be settled.
@@ -67,13 +78,14 @@ These hold for any number of items and places. They're proved for Int and F64 sc
 
 Where the proofs stop:
 - Those about narrowing and measuring take the items to stay in the same order, with the same number of places.
-- The advice is proved to follow its rule of thumb. That needn't save measurements. With one place, and bounds of very different widths, it can take more on average than measuring in the order given.
+- The advice is proved to follow its rule of thumb. That needn't save measurements.
 - That no call panics is proved when a program that imports the package is released, for the types that it uses. test/importer.sh makes such releases, with Int, F64, Decimal, tuple, list and record scores.
 
 No rule is left to a check at run time.
 
 ## What's only tested
 - **Other types of score.** Generated contests get the same standings with u64, F32, Decimal, Duration, Text, tuple, list and record scores as with Ints. Examples try a NaN inside a tuple.
+- **What the advice saves.** test/savings.stet fails unless it beats list order in each row of the table above.
 - **The text of a failure** has one example.
 - **That an importer can be released.** test/importer.sh releases and runs the example above, and checks what it prints against its comments. It does the same for programs with claims and proved guards of their own, and for a type of score whose order the prover can't follow.
 - **Size.** test/large.stet ranks a million items. The time and the memory were measured by hand, and no test or proof limits them.
