@@ -1,6 +1,7 @@
-// Ranks a million items in three shapes, and checks a sample of the ranges by plain counting.
+// Ranks a million items in four shapes. It checks the order of the advice, and a sample of the
+// ranges by plain counting.
 import random
-import rankbounds { Item, rank }
+import rankbounds { Item, Standing, rank }
 
 const count = 1_000_000
 const places = 1000
@@ -18,6 +19,14 @@ fn rank_against(
   })
 }
 
+// This rises along the advice.
+fn advice_key(items: [Item<Int, Int>], standing: Standing<Int>) -> (Int, Int, Int, Int) {
+  item = items[standing.index]
+  to_out = places + 1 - standing.best
+  to_in = standing.worst - places
+  if to_out <= to_in { (-to_out, 0, -item.high, item.id) } else { (-to_in, 1, item.low, item.id) }
+}
+
 fn check(shape: Str, items: [Item<Int, Int>]) {
   start = Clock.monotonic()
   ranking = rank(items, places)
@@ -29,6 +38,12 @@ fn check(shape: Str, items: [Item<Int, Int>]) {
   if tiers.sum(tier => tier.size) != count { panic("{shape}: the tiers don't hold every item") }
   if advised.is_empty() != ranking.is_decided() {
     panic("{shape}: the advice doesn't fit the verdicts")
+  }
+
+  for later in 1..advised.size {
+    if advice_key(items, advised[later - 1]) >= advice_key(items, advised[later]) {
+      panic("{shape}: the advice is out of order at {later}")
+    }
   }
 
   for index in 0..count by 9973 {
@@ -50,6 +65,12 @@ fn main() {
     id,
     low: rng.below(100),
     high: 100 + rng.below(100),
+  }))
+
+  check("all open, with few equal bounds", List.filled_by(count, id => Item<Int, Int> {
+    id,
+    low: -rng.below(1_000_000_000),
+    high: 1 + rng.below(1_000_000_000),
   }))
 
   check("all tied", List.filled_by(count, id => Item<Int, Int> { id, low: 7, high: 7 }))
