@@ -1,7 +1,11 @@
 # Notes
 
 ## Open questions about the spec
-None.
+- **Is one kind of edit to an importer acceptable?** Importers were to need no edit for the advice to
+  look at the bounds. But one that writes the pattern `Ranking { places, standings }` has to add `..`.
+  Two contests can have the same places and standings and need different advice, so either Ranking
+  or Standing needs another field, and Stet's patterns have to allow for every field. A private one
+  on Ranking breaks the least.
 
 ## Rules that must always hold
 1. Whatever the scores turn out to be within their bounds, each item's rank is in its reported range.
@@ -28,3 +32,7 @@ None.
 - The order of the advice is a rule of thumb. It only compares bounds, so it works for scores that
   can't be subtracted. Any figure for what it saves must come from something here that can be run
   again.
+
+## Other rules
+- Two rankings are equal if they have the same places and standings, and their bounds put the
+  advised items in the same order for breaking ties.

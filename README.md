@@ -63,7 +63,8 @@ These are the mean numbers of measurements that decided 500 random contests of 5
 - An id is any value that can be copied. It's only a label, so ids may repeat.
 - Each score is taken to be free of the others. If yours are linked, as by a shared pool of votes, the ranges and certain verdicts still hold, but a range may be wider than it need be, and an undecided item may really be settled.
 - Both ends of a range can be reached, but a tie may rule out a rank between them. If the second and third items tie, the first can't finish between them.
-- It takes O(n log n) time. A million items, with their tiers and advice, take about half a second and 200 MB.
+- Rankings can be compared with `==`, and equal ones give the same advice. A `Ranking` has a private field, so a pattern that takes one apart has to end with `..`.
+- It takes O(n log n) time. A million items, with their tiers and advice, take up to about half a second and 215 MB, with Int scores.
 
 ## What's proved
 These hold for any number of items and places. They're proved for Int and F64 scores with Text ids, against the definition of a rank in meaning.stet. The claims are in rankbounds.stet, and those that take several calls are in proved.stet.
@@ -73,21 +74,21 @@ These hold for any number of items and places. They're proved for Int and F64 sc
 - **Places.** No more items are certainly in than there are places. Once all is decided, they fill every place, if there are enough items.
 - **Narrowing.** Narrowing any number of bounds never widens a range or changes a certain verdict.
 - **Tiers.** Each item is in exactly one tier, and always finishes ahead of every item in a later one. No tier is empty, and none could be split into two groups of which one always finishes ahead. A tier is listed in the order that the table gives.
-- **Advice.** `worth_measuring` lists each undecided item that isn't exact, once, and no others, in the order that the table gives. Making all of those exact, anywhere within their bounds, decides every verdict. Narrowing only the other items changes no verdict.
+- **Advice.** `worth_measuring` lists each undecided item that isn't exact, once, and no others, in the order of the four rules above. Making all of those exact, anywhere within their bounds, decides every verdict. Narrowing only the other items changes no verdict.
 - **Refusals.** `rank` fails only for crossed bounds or a NaN, and always for those. The failure has the index of the first such item.
 
 Where the proofs stop:
 - Those about narrowing and measuring take the items to stay in the same order, with the same number of places.
-- The advice is proved to follow its rule of thumb. That needn't save measurements.
+- The advice is proved to follow its rule of thumb. That needn't save measurements. The proof takes the standard library's word that a sort only asks for the keys of the list's own items.
 - That no call panics is proved when a program that imports the package is released, for the types that it uses. test/importer.sh makes such releases, with Int, F64, Decimal, tuple, list and record scores.
 
 No rule is left to a check at run time.
 
 ## What's only tested
-- **Other types of score.** Generated contests get the same standings with u64, F32, Decimal, Duration, Text, tuple, list and record scores as with Ints. Examples try a NaN inside a tuple.
+- **Other types of score.** Generated contests get the same standings and advice with u64, F32, Decimal, Duration, Text, tuple, list and record scores as with Ints. Examples try a NaN inside a tuple.
 - **What the advice saves.** test/savings.stet fails unless it beats list order in each row of the table above.
 - **The text of a failure** has one example.
 - **That an importer can be released.** test/importer.sh releases and runs the example above, and checks what it prints against its comments. It does the same for programs with claims and proved guards of their own, and for a type of score whose order the prover can't follow.
-- **Size.** test/large.stet ranks a million items. The time and the memory were measured by hand, and no test or proof limits them.
+- **Size.** test/large.stet ranks a million items, and checks the order of their advice. The time and the memory were measured by hand, and no test or proof limits them.
 
 The tests also check the proved rules against models that share nothing with the claims (tests/model.tests). For every contest of up to four items and three scores, and for generated ones with up to six items, they play out every ending and every result of measuring the advised items. They check the tiers and the advice on generated contests of up to 100 items too.
