@@ -1,11 +1,7 @@
 # Notes
 
 ## Open questions about the spec
-- **Is one kind of edit to an importer acceptable?** Importers were to need no edit for the advice to
-  look at the bounds. But one that writes the pattern `Ranking { places, standings }` has to add `..`.
-  Two contests can have the same places and standings and need different advice, so either Ranking
-  or Standing needs another field, and Stet's patterns have to allow for every field. A private one
-  on Ranking breaks the least.
+None.
 
 ## Rules that must always hold
 1. Whatever the scores turn out to be within their bounds, each item's rank is in its reported range.
@@ -23,12 +19,27 @@
    - Among items that are equal on that, first come those whose distance to out is no more than their
      distance to in, by highest high bound. Then come the rest, by lowest low bound.
    - Where the bounds being compared are equal, the item listed first comes first.
+9. With a total, an ending is possible if each score is a whole number within its bounds, and their
+   sum is at most the total. Rules 1 to 8 then hold over the possible endings only. The pool is the
+   total minus the sum of the low bounds. An item's reach is its low bound plus the pool, or its high
+   bound if that is less. The reach stands for the high bound in the advice, and in what is exact.
+10. Narrowing bounds or lowering the total, while some ending remains possible, never widens a range
+    or reverses a certain verdict.
+11. If the high bounds add up to no more than the total, every answer is as it is without a total.
+12. An item given its votes to clinch is certainly in, and given fewer it isn't. They raise its low
+    bound, within its reach, and leave the total and all other bounds alone. Where no amount is
+    enough, the answer is none.
+13. With a total, the first item with crossed bounds or a negative low bound is refused. If there is
+    none, a total below the sum of the low bounds is. No sum overflows, however large the numbers.
 
 ## The owner's decisions
 - Ties go by the order of the list, and not by id. Keeping the items in the same order from call to
   call is the caller's job.
 - A higher score is better.
-- `rank` takes each score to be free of the others. It knows nothing of a shared pool of votes.
+- `rank` takes each score to be free of the others. A shared pool of votes needs `rank_with_total`.
+- It's acceptable that an importer's pattern for a Ranking has to end with `..`.
+- With a total, ranking 100,000 items takes two seconds at most, and so does finding one item's
+  votes to clinch.
 - The order of the advice is a rule of thumb. It only compares bounds, so it works for scores that
   can't be subtracted. Any figure for what it saves must come from something here that can be run
   again.
@@ -36,3 +47,5 @@
 ## Other rules
 - Two rankings are equal if they have the same places and standings, and their bounds put the
   advised items in the same order for breaking ties.
+- The votes to clinch are asked for by an item's index, since ids may repeat. An index that isn't in
+  the list is refused, even a negative one, but only if the items and the total are good.
