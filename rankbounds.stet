@@ -125,17 +125,10 @@ pub fn rank<Id: Copy, Score: Ordered + Copy>(items: [Item<Id, Score>], places: S
     fail InvalidBounds { index }
   }
 
-  ranges = rank_ranges(items)
-  standings = List.filled_by(items.size, index => {
-    item = items[index]
-    (best, worst) = ranges[index]
-    verdict = verdict_of(best, worst, places)
-    Standing { id: item.id, index, best, worst, verdict, is_exact: item.low == item.high }
-  })
-
+  ranking = ranking_of(items, rank_ranges(items), places)
   prove every scores: List<Score> {
     if is_outcome(items, scores) {
-      every index, standing in standings {
+      every index, standing in ranking.standings {
         standing.best <= rank_of(scores, index) <= standing.worst
       }
     }
@@ -143,8 +136,7 @@ pub fn rank<Id: Copy, Score: Ordered + Copy>(items: [Item<Id, Score>], places: S
     cases_are_extremes(items, scores)
   }
 
-  tie_breaks = tie_breaks_of(items, standings, places)
-  Ranking { places, standings, tie_breaks }
+  ranking
 }
 
 // The items that have this verdict, in the order that they were given.
@@ -242,6 +234,25 @@ pub fn Ranking.worth_measuring<Id: Copy>(self) -> List<Standing<Id>> {
   }
 
   open
+}
+
+// All the rest of a ranking follows from each item's best and worst rank.
+fn ranking_of<Id: Copy, Score: Ordered + Copy>(
+  items: [Item<Id, Score>],
+  ranges: [(Size, Size)],
+  places: Size,
+) -> Ranking<Id> {
+  require ranges.size == items.size
+
+  standings = List.filled_by(items.size, index => {
+    item = items[index]
+    (best, worst) = ranges[index]
+    verdict = verdict_of(best, worst, places)
+    Standing { id: item.id, index, best, worst, verdict, is_exact: item.low == item.high }
+  })
+
+  tie_breaks = tie_breaks_of(items, standings, places)
+  Ranking { places, standings, tie_breaks }
 }
 
 fn verdict_of(best: Size, worst: Size, places: Size) -> Verdict {
