@@ -8,6 +8,11 @@ pub fn is_ahead<Score: Ordered>(a: Mark<Score>, b: Mark<Score>) -> Bool {
   a.score > b.score or (a.score == b.score and a.index < b.index)
 }
 
+// How far a rival's score has to rise so that `own` is no longer ahead of it.
+pub fn votes_to_pass(rival: Mark<Int>, own: Mark<Int>) -> i128 {
+  max(i128(own.score) - rival.score + Int(own.index < rival.index), 0)
+}
+
 // Marks in order, from the one that's furthest ahead.
 pub type SortedMarks<Score: Ordered> { pub readonly marks: List<Mark<Score>> }
 

@@ -5,11 +5,11 @@
 
 pub module
 
-part advice, meaning, lemmas, proofs/advice
+part advice, totals, worst, meaning, lemmas, proofs/advice
 
 must not panic
 
-import ./marks { Mark, SortedMarks, is_ahead }
+import ./marks { Mark, SortedMarks, is_ahead, votes_to_pass }
 
 // Something to rank, whose final score will be from low to high, both included. The id is only a
 // label, which is copied to the item's Standing.
@@ -25,7 +25,7 @@ pub data Standing<Id> {
   best: Size,
   worst: Size,
   verdict: Verdict,
-  is_exact: Bool,  // Its bounds are equal, so there's nothing left to measure.
+  is_exact: Bool,  // It has only one possible score, so there's nothing left to measure.
 }
 
 // The item at this index has a low bound above its high one, or a bound that is NaN.
@@ -276,8 +276,8 @@ fn rank_ranges<Id, Score: Ordered + Copy>(items: [Item<Id, Score>]) -> List<(Siz
     }
   }
 
-  lows = List.filled_by(items.size, index => Mark { score: items[index].low, index })
-  highs = List.filled_by(items.size, index => Mark { score: items[index].high, index })
+  lows = low_marks(items)
+  highs = high_marks(items)
   sorted_lows = SortedMarks.of(lows)
   sorted_highs = SortedMarks.of(highs)
 
@@ -299,4 +299,12 @@ fn rank_ranges<Id, Score: Ordered + Copy>(items: [Item<Id, Score>]) -> List<(Siz
   }
 
   ranges
+}
+
+fn low_marks<Id, Score: Copy>(items: [Item<Id, Score>]) -> List<Mark<Score>> {
+  List.filled_by(items.size, index => Mark { score: items[index].low, index })
+}
+
+fn high_marks<Id, Score: Copy>(items: [Item<Id, Score>]) -> List<Mark<Score>> {
+  List.filled_by(items.size, index => Mark { score: items[index].high, index })
 }
