@@ -1,15 +1,15 @@
 // Compares the package with a model that plays out every way the scores could end.
 
 import random
-import rankbounds { Item, Verdict, rank }
+import rankbounds { Item, Ranking, Verdict, rank }
 
 // With so few scores, most contests have ties.
-type Score = Int where 0 <= it <= 4
-type Pairs = List<(Score, Score)> where it.size <= 6
-type Contest = List<Item<Int, Int>>
+pub type Score = Int where 0 <= it <= 4
+pub type Pairs = List<(Score, Score)> where it.size <= 6
+pub type Contest = List<Item<Int, Int>>
 
 // Each item's id is its index.
-fn contest_of(pairs: [(Score, Score)]) -> Contest {
+pub fn contest_of(pairs: [(Score, Score)]) -> Contest {
   List.filled_by(pairs.size, id => {
     (a, b) = pairs[id]
     Item<Int, Int> { id, low: min(a, b), high: max(a, b) }
@@ -17,7 +17,7 @@ fn contest_of(pairs: [(Score, Score)]) -> Contest {
 }
 
 // Every list that has one choice from each of the options.
-fn combinations<T: Copy + Owned>(options: [List<T>]) -> List<List<T>> {
+pub fn combinations<T: Copy + Owned>(options: [List<T>]) -> List<List<T>> {
   var lists: List<List<T>> = [[]]
   for choices in options {
     lists = lists.flat_map(list => choices.map(choice => list + [choice]))
@@ -27,14 +27,14 @@ fn combinations<T: Copy + Owned>(options: [List<T>]) -> List<List<T>> {
 }
 
 // The sort is stable, so tied items stay in the order that they were listed.
-fn ranks_of(scores: [Int]) -> List<Int> {
+pub fn ranks_of(scores: [Int]) -> List<Int> {
   order = List.filled_by(scores.size, index => index).sorted_by(index => -scores[index])
   var ranks = List.filled(scores.size, 0)
   for at, index in order { ranks[index] = at + 1 }
   ranks
 }
 
-fn possible_scores(item: Item<Int, Int>) -> List<Int> {
+pub fn possible_scores(item: Item<Int, Int>) -> List<Int> {
   List.filled_by(item.high - item.low + 1, step => item.low + step)
 }
 
@@ -43,8 +43,8 @@ fn endings(items: Contest) -> List<List<Int>> {
   combinations(items.map(possible_scores)).map(ranks_of)
 }
 
-fn check_ranges(items: Contest, all_ranks: [List<Int>]) {
-  standings = rank(items, 1).standings
+pub fn check_ranges(items: Contest, ranking: Ranking<Int>, all_ranks: [List<Int>]) {
+  standings = ranking.standings
   expect standings.size == items.size
   for index, standing in standings {
     reached = all_ranks.map(ranks => ranks[index])
@@ -53,8 +53,7 @@ fn check_ranges(items: Contest, all_ranks: [List<Int>]) {
   }
 }
 
-fn check_verdicts(items: Contest, places: Size, all_ranks: [List<Int>]) {
-  ranking = rank(items, places)
+pub fn check_verdicts(items: Contest, ranking: Ranking<Int>, places: Size, all_ranks: [List<Int>]) {
   expected = items.map(item => {
     times_in = all_ranks.count(ranks => ranks[item.id] <= places)
     if times_in == all_ranks.size {
@@ -75,7 +74,7 @@ fn check_verdicts(items: Contest, places: Size, all_ranks: [List<Int>]) {
 }
 
 // A tier ends at each place down to which every ending has the same items.
-fn check_tiers(items: Contest, all_ranks: [List<Int>]) {
+pub fn check_tiers(items: Contest, ranking: Ranking<Int>, all_ranks: [List<Int>]) {
   var expected = List<List<Int>>(), start = 0
   for end in 1..=items.size {
     tops = all_ranks.map(ranks => ranks.map(place => place <= end))
@@ -85,18 +84,17 @@ fn check_tiers(items: Contest, all_ranks: [List<Int>]) {
     }
   }
 
-  expect_tiers(items, expected)
+  expect_tiers(ranking, expected)
 }
 
-fn expect_tiers(items: Contest, expected: [List<Int>]) {
-  tiers = rank(items, 1).tiers()
+fn expect_tiers(ranking: Ranking<Int>, expected: [List<Int>]) {
+  tiers = ranking.tiers()
   expect tiers.map(tier => tier.map(standing => standing.id).sorted()) == expected
   expect tiers.all(tier => tier.map(standing => (standing.best, standing.index)).is_sorted())
 }
 
 // To get a verdict, a range has to lose all its ranks on one side of the cut-off.
-fn check_advice(items: Contest, places: Size) {
-  ranking = rank(items, places)
+pub fn check_advice(items: Contest, ranking: Ranking<Int>, places: Size) {
   var expected = List<(Int, (Int, Int), Int)>()
   for id, standing in ranking.standings {
     var inside = 0, outside = 0
@@ -133,7 +131,7 @@ fn check_measuring(items: Contest, places: Size) {
 }
 
 // Every way to make the chosen items exact, at their bounds or between them.
-fn measurements(items: Contest, is_chosen: fn(Int) -> Bool) -> List<Contest> {
+pub fn measurements(items: Contest, is_chosen: fn(Int) -> Bool) -> List<Contest> {
   combinations(items.map(item => {
     if is_chosen(item.id) {
       possible_scores(item).map(score => Item { id: item.id, low: score, high: score })
@@ -145,11 +143,12 @@ fn measurements(items: Contest, is_chosen: fn(Int) -> Bool) -> List<Contest> {
 
 fn check_contest(items: Contest) {
   all_ranks = endings(items)
-  check_ranges(items, all_ranks)
-  check_tiers(items, all_ranks)
+  check_ranges(items, rank(items, 1), all_ranks)
+  check_tiers(items, rank(items, 1), all_ranks)
   for places in 0..=items.size + 1 {
-    check_verdicts(items, places, all_ranks)
-    check_advice(items, places)
+    ranking = rank(items, places)
+    check_verdicts(items, ranking, places, all_ranks)
+    check_advice(items, ranking, places)
     check_measuring(items, places)
   }
 }
@@ -163,7 +162,7 @@ test "a generated contest agrees with the model" (pairs: Pairs) { check_contest(
 
 // Up to 100 items, which is too many to play out. The seed also chooses how often they tie, and how
 // far they overlap.
-fn large_contest(edit rng: random.Rng) -> Contest {
+pub fn large_contest(edit rng: random.Rng) -> Contest {
   spread = 2 << rng.below(10)
   width = 2 << rng.below(8)
   List.filled_by(1 + rng.below(100), id => {
@@ -175,7 +174,8 @@ fn large_contest(edit rng: random.Rng) -> Contest {
 test "a large contest's advice is in order" (seed: u64) {
   var rng = random.new(seed)
   items = large_contest(edit rng)
-  check_advice(items, rng.below(items.size + 1))
+  places = rng.below(items.size + 1)
+  check_advice(items, rank(items, places), places)
 }
 
 test "measuring the advised items decides a large contest" (seed: u64) {
@@ -210,7 +210,7 @@ test "a large contest's tiers end wherever all those above always beat all those
     }
   }
 
-  expect_tiers(items, expected)
+  expect_tiers(rank(items, 1), expected)
 }
 
 type Narrowing = raise_low(u8) | lower_high(u8)

@@ -1,0 +1,100 @@
+// Compares ranking with a total with a model that plays out every possible ending.
+
+import rankbounds { InvalidCount, InvalidTotal, Item, rank, rank_with_total }
+
+import ./model {
+  Contest, Pairs, Score, check_advice, check_ranges, check_tiers, check_verdicts, combinations,
+  contest_of, measurements, possible_scores, ranks_of,
+}
+
+type Pool = Int where 0 <= it <= 9
+
+fn counted(items: Contest) -> Int { items.sum(item => item.low) }
+
+// The items' scores, for each possible ending.
+fn endings(items: Contest, total: Int) -> List<List<Int>> {
+  combinations(items.map(possible_scores)).filter(scores => scores.sum() <= total)
+}
+
+fn check_count(items: Contest, total: Int) {
+  all_scores = endings(items, total)
+  all_ranks = all_scores.map(ranks_of)
+  reachable = items.map(item => {
+    reach = all_scores.map(scores => scores[item.id]).max() else panic("no ending is possible")
+    Item { ..item, high: reach }
+  })
+
+  for places in 0..=items.size + 1 {
+    ranking = rank_with_total(items, places, total)
+    check_ranges(items, ranking, all_ranks)
+    check_tiers(items, ranking, all_ranks)
+    check_verdicts(items, ranking, places, all_ranks)
+    check_advice(reachable, ranking, places)
+    expect ranking.standings.map(it => it.is_exact) == reachable.map(it => it.low == it.high)
+
+    advised = ranking.worth_measuring().map(standing => standing.id)
+    for measured in measurements(reachable, id => advised.has(id)) {
+      if counted(measured) <= total { expect rank_with_total(measured, places, total).is_decided() }
+    }
+  }
+}
+
+test "every count of up to four items and three scores agrees with the model" {
+  bounds: List<(Score, Score)> = [(0, 0), (0, 1), (0, 2), (1, 1), (1, 2), (2, 2)]
+  for pairs in combinations(List.filled(each(0..=4), bounds)) {
+    items = contest_of(pairs)
+    for total in counted(items)..=items.sum(item => item.high) { check_count(items, total) }
+  }
+}
+
+test "a generated count agrees with the model" (pairs: Pairs, pool: Pool) {
+  items = contest_of(pairs)
+  check_count(items, counted(items) + pool)
+}
+
+test "a total that covers every high bound changes nothing" (
+  pairs: Pairs,
+  places: Score,
+  spare: Pool,
+) {
+  items = contest_of(pairs)
+  expect rank_with_total(items, places, items.sum(item => item.high) + spare) == rank(items, places)
+}
+
+type Narrowing = raise_low(u8) | lower_high(u8) | lower_total
+
+test "narrowing bounds or lowering the total never takes back a verdict" (
+  pairs: Pairs,
+  places: Score,
+  pool: Pool,
+  steps: List<Narrowing>,
+) {
+  var items = contest_of(pairs), total = counted(items) + pool
+  if items.is_empty() { return }
+  for step in steps {
+    var next_items = items, next_total = total
+    match step {
+      :raise_low(pick) => next_items[Int(pick) % items.size].low += 1
+      :lower_high(pick) => next_items[Int(pick) % items.size].high -= 1
+      :lower_total => next_total -= 1
+    }
+
+    if next_items.any(it => it.low > it.high) or counted(next_items) > next_total { continue }
+    before = rank_with_total(items, places, total).standings
+    (items, total) = (next_items, next_total)
+    for index, after in rank_with_total(items, places, total).standings {
+      expect before[index].best <= after.best and after.worst <= before[index].worst
+      expect before[index].verdict == :undecided or after.verdict == before[index].verdict
+    }
+  }
+}
+
+test "any Ints are either ranked or refused for the right cause" (items: Contest, total: Int) {
+  if items.find_where(item => item.low < 0 or item.high < item.low) is some(first_bad) {
+    expect rank_with_total(items, 1, total) fails InvalidCount { index } and index == first_bad
+  } else if items.sum(item => i128(item.low)) > total {
+    expect rank_with_total(items, 1, total) fails InvalidTotal { .. }
+  } else {
+    expect rank_with_total(items, 1, total).standings.size == items.size
+  }
+}
