@@ -18,12 +18,33 @@ InvalidTotal is Shown {
   fn text(self) -> Text { "the total of {@total} is below the sum of the low bounds" }
 }
 
+// No item in the list has this index.
+pub data NoSuchItem { index: Int }
+
+NoSuchItem is Shown {
+  fn text(self) -> Text { "there is no item at index {@index}" }
+}
+
 // Ranks as `rank` does, but only over the endings whose scores add up to no more than `total`.
 pub fn rank_with_total<Id: Copy>(items: [Item<Id, Int>], places: Size, total: Int) -> Ranking<Id>
     fails InvalidCount | InvalidTotal {
   pool = checked_pool(items, total)
   reachable = items.map(item => Item { ..item, high: item.low + most_to_gain(item, pool) })
   ranking_of(reachable, pooled_ranges(reachable, pool), places)
+}
+
+// The least that this item's low bound has to rise by, to make it certainly in, if the total and
+// all other bounds stay as they are. It's none if no amount within the item's reach is enough.
+pub fn votes_to_clinch<Id>(items: [Item<Id, Int>], places: Size, total: Int, index: Int) -> Int?
+    fails InvalidCount | InvalidTotal | NoSuchItem {
+  pool = checked_pool(items, total)
+  item = items.get(index) else fail NoSuchItem { index }
+  lows = SortedMarks.of(low_marks(items))
+  most = most_to_gain(item, pool)
+  if worst_rank(items, lows, pool, index, votes: most) > places { return none }
+
+  // More votes never make a worst rank worse, so a binary search finds the fewest.
+  most.partition_point(votes => worst_rank(items, lows, pool, index, votes) > places)
 }
 
 // The votes that are left once each item has its low bound.
@@ -46,6 +67,6 @@ fn pooled_ranges<Id>(items: [Item<Id, Int>], pool: Int) -> List<(Size, Size)> {
   lows = SortedMarks.of(low_marks(items))
   List.filled_by(items.size, index => {
     best = 1 + lows.count_ahead_of(Mark { score: items[index].high, index })
-    (best, worst_rank(items, lows, Mark { score: items[index].low, index }, pool))
+    (best, worst_rank(items, lows, pool, index, votes: 0))
   })
 }

@@ -4,17 +4,19 @@
 
 part of rankbounds
 
-// The worst rank of an item that ends at `own`, if its rivals share `pool`. It takes O(n) time.
+// The worst rank of the item at this index, once it has `votes` from the pool. It takes O(n) time.
 fn worst_rank<Id>(
   items: [Item<Id, Int>],
   lows: SortedMarks<Int>,
-  own: Mark<Int>,
   pool: Int,
+  index: Int,
+  votes: Int,
 ) -> Size {
-  var worst = 1, left = i128(pool)
+  own = Mark { score: items[index].low + votes, index }
+  var worst = 1, left = i128(pool) - votes
   for rival in lows.marks {
     if not is_ahead(Mark { ..rival, score: items[rival.index].high }, own) { continue }
-    if rival.index == own.index { continue }
+    if rival.index == index { continue }
     cost = votes_to_pass(rival, own)
     if cost > left { break }
     left -= cost

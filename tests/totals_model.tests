@@ -1,6 +1,6 @@
 // Compares ranking with a total with a model that plays out every possible ending.
 
-import rankbounds { InvalidCount, InvalidTotal, Item, rank, rank_with_total }
+import rankbounds { InvalidCount, InvalidTotal, Item, rank, rank_with_total, votes_to_clinch }
 
 import ./model {
   Contest, Pairs, Score, check_advice, check_ranges, check_tiers, check_verdicts, combinations,
@@ -14,6 +14,28 @@ fn counted(items: Contest) -> Int { items.sum(item => item.low) }
 // The items' scores, for each possible ending.
 fn endings(items: Contest, total: Int) -> List<List<Int>> {
   combinations(items.map(possible_scores)).filter(scores => scores.sum() <= total)
+}
+
+// Raising a low bound leaves just the endings in which the item gets at least that many votes.
+fn check_clinching(
+  items: Contest,
+  places: Size,
+  total: Int,
+  all_scores: [List<Int>],
+  all_ranks: [List<Int>],
+) {
+  for id, item in items {
+    fewest = possible_scores(item).find_where(low => {
+      var ranks_left = List<Int>()
+      for at, scores in all_scores {
+        if scores[id] >= low { ranks_left.push(all_ranks[at][id]) }
+      }
+
+      ranks_left.max() is some(worst) and worst <= places
+    })
+
+    expect votes_to_clinch(items, places, total, id) == fewest
+  }
 }
 
 fn check_count(items: Contest, total: Int) {
@@ -30,6 +52,7 @@ fn check_count(items: Contest, total: Int) {
     check_tiers(items, ranking, all_ranks)
     check_verdicts(items, ranking, places, all_ranks)
     check_advice(reachable, ranking, places)
+    check_clinching(items, places, total, all_scores, all_ranks)
     expect ranking.standings.map(it => it.is_exact) == reachable.map(it => it.low == it.high)
 
     advised = ranking.worth_measuring().map(standing => standing.id)
