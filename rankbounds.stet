@@ -9,6 +9,7 @@ part advice, totals, worst, meaning, lemmas, proofs/advice
 
 must not panic
 
+import ./chase { Chase }
 import ./marks { Mark, SortedMarks, is_ahead, votes_to_pass }
 
 // Something to rank, whose final score will be from low to high, both included. The id is only a

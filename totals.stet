@@ -65,8 +65,9 @@ fn most_to_gain<Id>(item: Item<Id, Int>, pool: Int) -> Int { min(item.high - ite
 // reach, with no more votes for its rivals.
 fn pooled_ranges<Id>(items: [Item<Id, Int>], pool: Int) -> List<(Size, Size)> {
   lows = SortedMarks.of(low_marks(items))
+  worst = worst_ranks(items, lows, pool)
   List.filled_by(items.size, index => {
     best = 1 + lows.count_ahead_of(Mark { score: items[index].high, index })
-    (best, worst_rank(items, lows, pool, index, votes: 0))
+    (best, worst[index])
   })
 }

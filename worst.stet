@@ -25,3 +25,22 @@ fn worst_rank<Id>(
 
   worst
 }
+
+// Every item's worst rank. It takes O(n log n) time, where `worst_rank` for each would take O(n²).
+fn worst_ranks<Id>(items: [Item<Id, Int>], lows: SortedMarks<Int>, pool: Int) -> List<Size> {
+  highs = SortedMarks.of(high_marks(items)).marks
+  var chase = Chase.new(low_marks(items), pool)
+  var ranks = List.filled(items.size, Size(0)), admitted = 0
+  for own in lows.marks {
+    chase.turn_to(own)
+    while admitted < highs.size and not is_ahead(own, highs[admitted]) {
+      index = highs[admitted].index
+      chase.admit(Mark { score: items[index].low, index })
+      admitted += 1
+    }
+
+    ranks[own.index] = chase.spend_pool()
+  }
+
+  ranks
+}

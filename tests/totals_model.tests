@@ -1,10 +1,11 @@
 // Compares ranking with a total with a model that plays out every possible ending.
 
+import random
 import rankbounds { InvalidCount, InvalidTotal, Item, rank, rank_with_total, votes_to_clinch }
 
 import ./model {
   Contest, Pairs, Score, check_advice, check_ranges, check_tiers, check_verdicts, combinations,
-  contest_of, measurements, possible_scores, ranks_of,
+  contest_of, large_contest, measurements, possible_scores, ranks_of,
 }
 
 type Pool = Int where 0 <= it <= 9
@@ -120,4 +121,67 @@ test "any Ints are either ranked or refused for the right cause" (items: Contest
   } else {
     expect rank_with_total(items, 1, total).standings.size == items.size
   }
+}
+
+// For a count that's too large to play out. This sorts what each rival needs, for each item anew.
+fn plain_range(items: Contest, total: Int, own: Item<Int, Int>) -> (Int, Int) {
+  pool = total - counted(items)
+  reach = min(own.high, own.low + pool)
+  var best = 1, costs = List<i128>()
+  for rival in items.filter(it => it.id != own.id) {
+    if (rival.low, -rival.id) > (reach, -own.id) { best += 1 }
+    needed = i128(own.low) + if rival.id < own.id { 0 } else { 1 }
+    if needed <= rival.high { costs.push(max(needed - rival.low, 0)) }
+  }
+
+  var worst = 1, spent = i128(0)
+  for cost in costs.sorted() {
+    spent += cost
+    if spent <= pool { worst += 1 }
+  }
+
+  (best, worst)
+}
+
+fn is_in_with(take items: Contest, places: Size, total: Int, id: Int, votes: Int) -> Bool {
+  items[id].low += votes
+  rank_with_total(items, places, total).standings[id].verdict == :certainly_in
+}
+
+fn check_large_count(items: Contest, total: Int, edit rng: random.Rng) {
+  places = rng.below(items.size + 1)
+  ranking = rank_with_total(items, places, total)
+  expect ranking.standings.map(it => (Int(it.best), Int(it.worst)))
+    == items.map(it => plain_range(items, total, it))
+
+  pool = total - counted(items)
+  reachable = items.map(item => Item { ..item, high: min(item.high, item.low + pool) })
+  check_advice(reachable, ranking, places)
+  for id, item in reachable {
+    if votes_to_clinch(items, places, total, id) is some(votes) {
+      expect is_in_with(items, places, total, id, votes)
+      expect votes == 0 or not is_in_with(items, places, total, id, votes - 1)
+    } else {
+      expect not is_in_with(items, places, total, id, item.high - item.low)
+    }
+  }
+}
+
+test "a large count agrees with a plain way to rank it" (seed: u64) {
+  var rng = random.new(seed)
+  items = large_contest(edit rng)
+  total = counted(items) + rng.below(2 << rng.below(11))
+  check_large_count(items, total, edit rng)
+}
+
+test "a count whose total is the largest Int agrees with a plain way to rank it" (seed: u64) {
+  var rng = random.new(seed), items = Contest(), left = Int.max_value()
+  for id in 0..1 + rng.below(20) {
+    low = rng.below(1 + left / (2 + rng.below(20)))
+    high = if rng.below(2) == 0 { Int.max_value() } else { low + rng.below(left - low) }
+    items.push(Item { id, low, high })
+    left -= low
+  }
+
+  check_large_count(items, Int.max_value(), edit rng)
 }
