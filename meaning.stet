@@ -112,3 +112,31 @@ pub spec fn is_advised_before<Id, Score: Ordered>(
   ranks_to_lose(a, places) > ranks_to_lose(b, places)
     or (ranks_to_lose(a, places) == ranks_to_lose(b, places) and wins_tie(items, a, b, places))
 }
+
+// Whether these could be the items' final scores, if they can add up to no more than the total.
+pub spec fn is_ending<Id>(items: [Item<Id, Int>], total: Int, scores: [Int]) -> Bool {
+  is_outcome(items, scores) and scores.sum() <= total
+}
+
+pub spec fn pool_of<Id>(items: [Item<Id, Int>], total: Int) -> Int {
+  total - items.sum(item => item.low)
+}
+
+// Whether no item has crossed bounds, or a negative low bound.
+pub spec fn counts_are_valid<Id>(items: [Item<Id, Int>]) -> Bool {
+  every item in items { 0 <= item.low <= item.high }
+}
+
+// Whether the item gets this rank in some possible ending, and a worse one in none.
+pub spec fn is_worst_rank<Id>(items: [Item<Id, Int>], total: Int, index: Int, worst: Int) -> Bool {
+  opaque
+
+  require 0 <= index < items.size
+
+  (any scores: List<Int> {
+    is_ending(items, total, scores) and rank_of(scores, index) == worst
+  })
+    and every scores: List<Int> {
+      if is_ending(items, total, scores) { rank_of(scores, index) <= worst }
+    }
+}

@@ -5,12 +5,15 @@
 
 pub module
 
-part advice, totals, worst, meaning, lemmas, proofs/advice
+part advice, totals, worst, meaning, lemmas, proofs/advice, proofs/worst
 
 must not panic
 
 import ./chase { Chase }
 import ./marks { Mark, SortedMarks, is_ahead, votes_to_pass }
+import ./proofs/costs {
+  add_up_by_index, are_among, are_by_index, cost, each_is_there_once, times_in, total_cost,
+}
 
 // Something to rank, whose final score will be from low to high, both included. The id is only a
 // label, which is copied to the item's Standing.

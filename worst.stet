@@ -28,18 +28,67 @@ fn worst_rank<Id>(
 
 // Every item's worst rank. It takes O(n log n) time, where `worst_rank` for each would take O(n²).
 fn worst_ranks<Id>(items: [Item<Id, Int>], lows: SortedMarks<Int>, pool: Int) -> List<Size> {
+  proved require every mark in lows.marks { 0 <= mark.index < items.size }
+  spec total = pool + items.sum(item => item.low)
+  spec is_ready = is_ready_to_rank(items, lows, pool)
+  claim result.size == items.size
+  claim if is_ready {
+    every index, worst in result { is_worst_rank(items, total, index, worst) }
+  }
+
   highs = SortedMarks.of(high_marks(items)).marks
   var chase = Chase.new(low_marks(items), pool)
   var ranks = List.filled(items.size, Size(0)), admitted = 0
-  for own in lows.marks {
+  spec by_index = chase.lifted.lows
+  proof each_is_there_once(highs, high_marks(items))
+  for turn, own in lows.marks {
+    invariant chase.lifted.lows == by_index and chase.pool == pool
+    invariant 0 <= admitted <= highs.size
+    invariant every index in 0..items.size {
+      chase.times_admitted(index) == times_in(highs[..admitted], index)
+    }
+
+    invariant if is_ready { chase.is_valid() }
+    invariant if is_ready and turn < lows.marks.size { chase.is_next(lows.marks[turn]) }
+    invariant if is_ready {
+      every high in highs[..admitted] { not is_ahead(chase.target, high) }
+    }
+
+    invariant if is_ready {
+      every done in lows.marks[..turn] {
+        is_worst_rank(items, total, done.index, ranks[done.index])
+      }
+    }
+
+    prove if is_ready { is_ahead(chase.target, own) }
     chase.turn_to(own)
     while admitted < highs.size and not is_ahead(own, highs[admitted]) {
+      invariant chase.lifted.lows == by_index and chase.pool == pool and chase.target == own
+      invariant 0 <= admitted <= highs.size
+      invariant every index in 0..items.size {
+        chase.times_admitted(index) == times_in(highs[..admitted], index)
+      }
+
+      invariant if is_ready { chase.is_valid() }
+      invariant if is_ready {
+        every high in highs[..admitted] { not is_ahead(own, high) }
+      }
+
       index = highs[admitted].index
+      prove times_in(highs[..admitted], index) == 0
       chase.admit(Mark { score: items[index].low, index })
       admitted += 1
     }
 
     ranks[own.index] = chase.spend_pool()
+    prove if is_ready { is_worst_rank(items, total, own.index, ranks[own.index]) } by {
+      admitted_can_pass(items, highs, admitted, own)
+      chase_finds_worst(items, total, chase)
+    }
+
+    prove if is_ready and turn + 1 < lows.marks.size { chase.is_next(lows.marks[turn + 1]) } by {
+      none_comes_between(lows.marks, by_index, turn)
+    }
   }
 
   ranks
