@@ -5,7 +5,7 @@
 
 pub module
 
-part advice, totals, worst, meaning, lemmas, proofs/advice, proofs/worst
+part advice, totals, worst, meaning, lemmas, proofs/advice, proofs/totals, proofs/worst
 
 must not panic
 

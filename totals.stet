@@ -28,9 +28,46 @@ NoSuchItem is Shown {
 // Ranks as `rank` does, but only over the endings whose scores add up to no more than `total`.
 pub fn rank_with_total<Id: Copy>(items: [Item<Id, Int>], places: Size, total: Int) -> Ranking<Id>
     fails InvalidCount | InvalidTotal {
+  claim fails == not (counts_are_valid(items) and pool_of(items, total) >= 0)
+  claim if fails InvalidCount { index } { is_first_invalid_count(items, index) }
+  claim if fails InvalidTotal { total: refused } { counts_are_valid(items) and refused == total }
+  claim if succeeds {
+    result.places == places and result.standings.size == items.size
+  }
+
+  claim if succeeds {
+    every index, standing in result.standings {
+      standing.index == index
+        and identical(standing.id, items[index].id)
+        and standing.is_exact == (reach_of(items, total, index) == items[index].low)
+    }
+  }
+
+  // Each item's rank is in its range in every possible ending, and possible endings reach both
+  // ends.
+  claim if succeeds {
+    every index, standing in result.standings {
+      is_best_rank(items, total, index, standing.best)
+        and is_worst_rank(items, total, index, standing.worst)
+    }
+  }
+
+  claim if succeeds {
+    every standing in result.standings {
+      (standing.verdict == :certainly_in) == (standing.worst <= places)
+        and (standing.verdict == :undecided) == (standing.best <= places < standing.worst)
+    }
+  }
+
+  // From this, proved.stet shows that the advice is in order.
+  claim if succeeds {
+    are_tie_breaks(result.tie_breaks, within_reach(items, total), result.standings, places)
+  }
+
   pool = checked_pool(items, total)
-  reachable = items.map(item => Item { ..item, high: item.low + most_to_gain(item, pool) })
-  ranking_of(reachable, pooled_ranges(reachable, pool), places)
+  reachable = items.map(item => Item { ..item, high: reach(item, pool) })
+  prove identical(reachable, within_reach(items, total))
+  ranking_of(reachable, pooled_ranges(items, pool), places)
 }
 
 // The least that this item's low bound has to rise by, to make it certainly in, if the total and
@@ -39,8 +76,8 @@ pub fn votes_to_clinch<Id>(items: [Item<Id, Int>], places: Size, total: Int, ind
     fails InvalidCount | InvalidTotal | NoSuchItem {
   pool = checked_pool(items, total)
   item = items.get(index) else fail NoSuchItem { index }
-  lows = SortedMarks.of(low_marks(items))
-  most = most_to_gain(item, pool)
+  lows = sort_lows(items)
+  most = reach(item, pool) - item.low
   if worst_rank(items, lows, pool, index, votes: most) > places { return none }
 
   // More votes never make a worst rank worse, so a binary search finds the fewest.
@@ -48,7 +85,14 @@ pub fn votes_to_clinch<Id>(items: [Item<Id, Int>], places: Size, total: Int, ind
 }
 
 // The votes that are left once each item has its low bound.
-fn checked_pool<Id>(items: [Item<Id, Int>], total: Int) -> Int fails InvalidCount | InvalidTotal {
+type Pool = Int where it >= 0
+
+fn checked_pool<Id>(items: [Item<Id, Int>], total: Int) -> Pool fails InvalidCount | InvalidTotal {
+  claim fails == not (counts_are_valid(items) and pool_of(items, total) >= 0)
+  claim if fails InvalidCount { index } { is_first_invalid_count(items, index) }
+  claim if fails InvalidTotal { total: refused } { counts_are_valid(items) and refused == total }
+  claim if succeeds { result == pool_of(items, total) }
+
   if items.find_where(item => not 0 <= item.low <= item.high) is some(index) {
     fail InvalidCount { index }
   }
@@ -58,16 +102,39 @@ fn checked_pool<Id>(items: [Item<Id, Int>], total: Int) -> Int fails InvalidCoun
   Int(total - counted)
 }
 
-// How far an item's reach is above its low bound.
-fn most_to_gain<Id>(item: Item<Id, Int>, pool: Int) -> Int { min(item.high - item.low, pool) }
+// The most that an item can end with.
+fn reach<Id>(item: Item<Id, Int>, pool: Pool) -> Int { Int(min(i128(item.low) + pool, item.high)) }
 
-// Each item's best and worst rank, if the high bounds are the reaches. An item does best at its
-// reach, with no more votes for its rivals.
-fn pooled_ranges<Id>(items: [Item<Id, Int>], pool: Int) -> List<(Size, Size)> {
+// Each item's best and worst rank. An item does best at its reach, with no votes for its rivals.
+fn pooled_ranges<Id>(items: [Item<Id, Int>], pool: Pool) -> List<(Size, Size)> {
+  spec total = pool + items.sum(item => item.low)
+  claim result.size == items.size
+  claim if counts_are_valid(items) {
+    every index, (best, worst) in result {
+      is_best_rank(items, total, index, best) and is_worst_rank(items, total, index, worst)
+    }
+  }
+
+  lows = sort_lows(items)
+  worsts = worst_ranks(items, lows, pool)
+  var ranges = List<(Size, Size)>()
+  for index, item in items {
+    at_reach = Mark { score: reach(item, pool), index }
+    best = 1 + lows.count_ahead_of(at_reach)
+    prove if counts_are_valid(items) { is_best_rank(items, total, index, best) } by {
+      reach_is_best(items, total, low_marks(items), lows.marks, at_reach)
+    }
+
+    ranges.push((best, worsts[index]))
+  }
+
+  ranges
+}
+
+fn sort_lows<Id>(items: [Item<Id, Int>]) -> SortedMarks<Int> {
+  claim is_permutation(result.marks, low_marks(items)) and are_sorted_lows_of(result, items)
+
   lows = SortedMarks.of(low_marks(items))
-  worst = worst_ranks(items, lows, pool)
-  List.filled_by(items.size, index => {
-    best = 1 + lows.count_ahead_of(Mark { score: items[index].high, index })
-    (best, worst[index])
-  })
+  proof each_is_there_once(lows.marks, low_marks(items))
+  lows
 }

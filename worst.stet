@@ -8,7 +8,7 @@ part of rankbounds
 fn worst_rank<Id>(
   items: [Item<Id, Int>],
   lows: SortedMarks<Int>,
-  pool: Int,
+  pool: Pool,
   index: Int,
   votes: Int,
 ) -> Size {
@@ -27,10 +27,10 @@ fn worst_rank<Id>(
 }
 
 // Every item's worst rank. It takes O(n log n) time, where `worst_rank` for each would take O(n²).
-fn worst_ranks<Id>(items: [Item<Id, Int>], lows: SortedMarks<Int>, pool: Int) -> List<Size> {
+fn worst_ranks<Id>(items: [Item<Id, Int>], lows: SortedMarks<Int>, pool: Pool) -> List<Size> {
   proved require every mark in lows.marks { 0 <= mark.index < items.size }
   spec total = pool + items.sum(item => item.low)
-  spec is_ready = is_ready_to_rank(items, lows, pool)
+  spec is_ready = counts_are_valid(items) and are_sorted_lows_of(lows, items)
   claim result.size == items.size
   claim if is_ready {
     every index, worst in result { is_worst_rank(items, total, index, worst) }

@@ -8,11 +8,8 @@ spec fn are_lows_of<Id>(lows: [Mark<Int>], items: [Item<Id, Int>]) -> Bool {
     and every index, mark in lows { mark.index == index and mark.score == items[index].low }
 }
 
-// Whether the count is valid, and these are its low bounds in order.
-spec fn is_ready_to_rank<Id>(items: [Item<Id, Int>], lows: SortedMarks<Int>, pool: Int) -> Bool {
-  counts_are_valid(items)
-    and pool >= 0
-    and lows.are_in_order()
+spec fn are_sorted_lows_of<Id>(lows: SortedMarks<Int>, items: [Item<Id, Int>]) -> Bool {
+  lows.are_in_order()
     and (every mark in lows.marks {
       0 <= mark.index < items.size and mark.score == items[mark.index].low
     })

@@ -1,0 +1,37 @@
+// Lemmas for the proofs in totals.stet.
+
+part of rankbounds
+
+// No ending is better for an item than its reach, with its rivals at their low bounds.
+proof fn reach_is_best<Id>(
+  items: [Item<Id, Int>],
+  total: Int,
+  lows: [Mark<Int>],
+  sorted: [Mark<Int>],
+  own: Mark<Int>,
+) {
+  require 0 <= own.index < items.size <= 1 << 48, own.score == reach_of(items, total, own.index)
+  require counts_are_valid(items), pool_of(items, total) >= 0
+  require are_lows_of(lows, items), is_permutation(sorted, lows)
+  claim is_best_rank(items, total, own.index, 1 + sorted.count(mark => is_ahead(mark, own)))
+
+  ending = items.map(item => item.low).with_item_at(own.index, own.score)
+  counting_gives_rank(ending, lows, sorted, own.index, own)
+  prove is_ending(items, total, ending)
+  prove every scores: List<Int> {
+    if is_ending(items, total, scores) { rank_of(scores, own.index) >= rank_of(ending, own.index) }
+  } by {
+    endings_are_within_reach(items, total, scores)
+    doing_better_never_hurts(ending, scores, own.index)
+  }
+}
+
+proof fn endings_are_within_reach<Id>(items: [Item<Id, Int>], total: Int, scores: [Int]) {
+  require is_ending(items, total, scores)
+  claim every index, score in scores { score <= reach_of(items, total, index) } by {
+    prove score - items[index].low
+      <= range_list(0, items.size).sum(other => scores[other] - items[other].low)
+  }
+
+  gains_add_up(items, scores, items.size)
+}
