@@ -174,3 +174,19 @@ pub spec fn is_worst_rank<Id>(items: [Item<Id, Int>], total: Int, index: Int, wo
       if is_ending(items, total, scores) { rank_of(scores, index) <= worst }
     }
 }
+
+// Whether the item makes the top places in every possible ending.
+pub spec fn is_always_in<Id>(items: [Item<Id, Int>], total: Int, places: Int, index: Int) -> Bool {
+  require 0 <= index < items.size
+
+  every scores: List<Int> {
+    if is_ending(items, total, scores) { rank_of(scores, index) <= places }
+  }
+}
+
+// The items, once one's low bound has risen by some votes.
+pub spec fn with_votes<Id>(items: [Item<Id, Int>], index: Int, votes: Int) -> [Item<Id, Int>] {
+  require 0 <= index < items.size, 0 <= votes <= items[index].high - items[index].low
+
+  items.with_item_at(index, Item { ..items[index], low: items[index].low + votes })
+}

@@ -74,14 +74,58 @@ pub fn rank_with_total<Id: Copy>(items: [Item<Id, Int>], places: Size, total: In
 // all other bounds stay as they are. It's none if no amount within the item's reach is enough.
 pub fn votes_to_clinch<Id>(items: [Item<Id, Int>], places: Size, total: Int, index: Int) -> Int?
     fails InvalidCount | InvalidTotal | NoSuchItem {
+  spec is_valid = counts_are_valid(items) and pool_of(items, total) >= 0
+  claim fails == not (is_valid and 0 <= index < items.size)
+  claim if fails InvalidCount { index: refused } { is_first_invalid_count(items, refused) }
+  claim if fails InvalidTotal { total: refused } {
+    counts_are_valid(items) and not is_valid and refused == total
+  }
+
+  claim if fails NoSuchItem { index: refused } { is_valid and refused == index }
+  claim if succeeds and result is some(needed) {
+    0 <= needed <= reach_of(items, total, index) - items[index].low
+  }
+
+  // Of the amounts within its reach, just those from the result up make the item certainly in.
+  claim if succeeds {
+    every votes in 0..=reach_of(items, total, index) - items[index].low {
+      is_always_in(with_votes(items, index, votes), total, places, index)
+        == (result is some(needed) and votes >= needed)
+    }
+  }
+
   pool = checked_pool(items, total)
   item = items.get(index) else fail NoSuchItem { index }
   lows = sort_lows(items)
   most = reach(item, pool) - item.low
-  if worst_rank(items, lows, pool, index, votes: most) > places { return none }
+  proof more_votes_never_hurt(items, total, places, index)
+  if not clinches(items, lows, pool, places, index, votes: most) { return none }
 
   // More votes never make a worst rank worse, so a binary search finds the fewest.
-  most.partition_point(votes => worst_rank(items, lows, pool, index, votes) > places)
+  most.partition_point(votes => not clinches(items, lows, pool, places, index, votes))
+}
+
+// Whether the item at this index is certainly in, once it has `votes` from the pool.
+fn clinches<Id>(
+  items: [Item<Id, Int>],
+  lows: SortedMarks<Int>,
+  pool: Pool,
+  places: Size,
+  index: Int,
+  votes: Int,
+) -> Bool {
+  require 0 <= index < items.size, 0 <= votes <= pool, items[index].low + votes <= items[index].high
+  proved require every mark in lows.marks { 0 <= mark.index < items.size }
+  claim if counts_are_valid(items) and are_sorted_lows_of(lows, items) {
+    result == is_always_in(
+      with_votes(items, index, votes),
+      pool + items.sum(item => item.low),
+      places,
+      index,
+    )
+  }
+
+  worst_rank(items, lows, pool, index, votes) <= places
 }
 
 // The votes that are left once each item has its low bound.

@@ -12,15 +12,46 @@ fn worst_rank<Id>(
   index: Int,
   votes: Int,
 ) -> Size {
+  require 0 <= index < items.size, 0 <= votes <= pool, items[index].low + votes <= items[index].high
+  proved require every mark in lows.marks { 0 <= mark.index < items.size }
+  spec total = pool + items.sum(item => item.low)
+  spec is_ready = counts_are_valid(items) and are_sorted_lows_of(lows, items)
+  claim if is_ready {
+    is_worst_rank(with_votes(items, index, votes), total, index, result)
+  }
+
   own = Mark { score: items[index].low + votes, index }
   var worst = 1, left = i128(pool) - votes
-  for rival in lows.marks {
-    if not is_ahead(Mark { ..rival, score: items[rival.index].high }, own) { continue }
-    if rival.index == index { continue }
-    cost = votes_to_pass(rival, own)
-    if cost > left { break }
-    left -= cost
-    worst += 1
+  spec var passing: List<Mark<Int>> = [own]
+  spec var stop = 0
+  for at, rival in lows.marks {
+    invariant stop == at and worst == passing.size and worst <= at + 1
+    invariant 0 <= left <= pool and left == pool - votes - total_cost(passing, own)
+    invariant if is_ready { are_all_that_can_pass(passing, lows.marks[..at], items, own) }
+
+    if rival.index != index and is_ahead(Mark { ..rival, score: items[rival.index].high }, own) {
+      needed = votes_to_pass(rival, own)
+      if needed > left { break }
+      left -= needed
+      worst += 1
+      spec passing = passing + [rival]
+    }
+
+    spec stop = at + 1
+  }
+
+  prove if is_ready {
+    is_worst_rank(with_votes(items, index, votes), total, index, worst)
+  } by {
+    stopping_finds_worst(
+      with_votes(items, index, votes),
+      low_marks(items).with_item_at(index, own),
+      total,
+      index,
+      lows.marks,
+      stop,
+      passing,
+    )
   }
 
   worst

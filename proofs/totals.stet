@@ -35,3 +35,15 @@ proof fn endings_are_within_reach<Id>(items: [Item<Id, Int>], total: Int, scores
 
   gains_add_up(items, scores, items.size)
 }
+
+// More votes only rule endings out.
+proof fn more_votes_never_hurt<Id>(items: [Item<Id, Int>], total: Int, places: Int, index: Int) {
+  require 0 <= index < items.size
+  claim every more in 0..=items[index].high - items[index].low {
+    every fewer in 0..=more {
+      if is_always_in(with_votes(items, index, fewer), total, places, index) {
+        is_always_in(with_votes(items, index, more), total, places, index)
+      }
+    }
+  }
+}

@@ -224,3 +224,57 @@ proof fn none_comes_between(sorted: [Mark<Int>], lows: [Mark<Int>], at: Int) {
   prove times_in(sorted[..at + 1], own) + times_in(sorted[at + 1..], own) == 1
   prove sorted[at + 1].index != own
 }
+
+// Whether `passing` has `own`, and each of these rivals whose high bound is enough to pass it.
+spec fn are_all_that_can_pass<Id>(
+  passing: [Mark<Int>],
+  rivals: [Mark<Int>],
+  items: [Item<Id, Int>],
+  own: Mark<Int>,
+) -> Bool {
+  (every mark in passing {
+    mark == own or (mark.index != own.index and rivals.has(mark))
+  })
+    and every index in 0..items.size {
+      times_in(passing, index)
+        == if index == own.index {
+          1
+        } else if can_pass(items, index, own) {
+          times_in(rivals, index)
+        } else {
+          0
+        }
+    }
+}
+
+// The rivals are in order, so the first that the pool can't pay for sets the price.
+proof fn stopping_finds_worst<Id>(
+  items: [Item<Id, Int>],
+  lows: [Mark<Int>],
+  total: Int,
+  index: Int,
+  sorted: [Mark<Int>],
+  stop: Int,
+  passing: [Mark<Int>],
+) {
+  require 0 <= index < items.size <= 1 << 48, counts_are_valid(items), are_lows_of(lows, items)
+  require 0 <= stop <= sorted.size, sorted.sorted((a, b) => is_ahead(a, b))
+  require every mark in sorted { mark.index == index or are_among([mark], lows) }
+  require every other in 0..items.size { times_in(sorted, other) == 1 }
+  require are_all_that_can_pass(passing, sorted[..stop], items, lows[index])
+  require total_cost(passing, lows[index]) <= pool_of(items, total)
+  require stop == sorted.size
+    or total_cost(passing, lows[index]) + cost(sorted[stop], lows[index]) > pool_of(items, total)
+  claim is_worst_rank(items, total, index, passing.size)
+
+  own = lows[index]
+  price = if stop < sorted.size { cost(sorted[stop], own) } else { pool_of(items, total) + 1 }
+  prove every mark in passing { cost(mark, own) <= total_cost(passing, own) }
+  prove every mark in passing { cost(mark, own) <= price }
+  prove every mark in sorted[stop..] { cost(mark, own) >= price }
+  prove every other in 0..items.size {
+    times_in(sorted[..stop], other) + times_in(sorted[stop..], other) == 1
+  }
+
+  cheapest_first_is_worst(items, lows, total, index, passing, price)
+}
