@@ -52,7 +52,7 @@ pub fn Chase.admit(edit self, rival: Mark<Int>) {
 
   claim if (old self).is_valid() and (old self).is_new(rival) { @is_valid() }
 
-  spec ok = (old self).is_valid() and (old self).is_new(rival)
+  spec was_valid = (old self).is_valid() and (old self).is_new(rival)
   @add_passing(rival)
   spec middle = self
   if @passing.pop(is_behind) is some(last) {
@@ -60,10 +60,13 @@ pub fn Chase.admit(edit self, rival: Mark<Int>) {
     @waiting.push(last, is_ahead)
     proof one_more(middle.passing.items(), @passing.items(), last, @target)
     proof one_more(@waiting.items(), middle.waiting.items(), last, @target)
-    prove if ok { middle.passing.items().has(rival) }
-    prove if ok { not is_behind(rival, last) }
-    prove if ok { @spent() <= @pool }
-    prove if ok { @is_consistent() }
+    prove if was_valid { middle.passing.items().has(rival) }
+    prove if was_valid { not is_behind(rival, last) }
+    prove if was_valid { @spent() <= @pool }
+    prove if was_valid { @is_consistent() }
+    prove if was_valid { are_all_ahead(@passing.items(), @waiting.items()) } by {
+      swap_keeps_order(old self, middle.passing.items(), rival, last, self)
+    }
   }
 }
 
@@ -102,6 +105,7 @@ pub fn Chase.spend_pool(edit self) -> Size {
 fn Chase.add_passing(edit self, rival: Mark<Int>) {
   require 0 <= rival.index < @lifted.lows.size
   claim @lifted.lows == old @lifted.lows
+  claim is_permutation(@passing.items(), (old self).passing.items() + [rival])
   claim has_one_more(@passing.items(), (old self).passing.items(), rival, @target)
   claim if (old self).is_consistent() and rival == @lifted.lows[rival.index] { @is_consistent() }
 

@@ -9,9 +9,13 @@ pub spec fn Chase.is_valid(self) -> Bool {
     and is_heap(@waiting.items(), is_ahead)
     and @spent() <= @pool
     and (every index in 0..@lifted.lows.size { @times_admitted(index) <= 1 })
-    and every a in @passing.items() {
-      every b in @waiting.items() { not is_ahead(b, a) }
-    }
+    and are_all_ahead(@passing.items(), @waiting.items())
+}
+
+pub spec fn are_all_ahead(upper: [Mark<Int>], lower: [Mark<Int>]) -> Bool {
+  every a in upper {
+    every b in lower { not is_ahead(b, a) }
+  }
 }
 
 // Whether `passing` is a heap of low bounds, and `lifted` has just those behind the target.
@@ -74,4 +78,26 @@ proof fn lifted_take_all_votes(chase: Chase) {
   } by {
     add_up_by_index(chase.passing.items(), lows, chase.target)
   }
+}
+
+// If a rival joins those passing and the last of them goes to wait, the rest are still the first.
+proof fn swap_keeps_order(
+  before: Chase,
+  joined: [Mark<Int>],
+  rival: Mark<Int>,
+  last: Mark<Int>,
+  after: Chase,
+) {
+  spec (passed, waited) = (before.passing.items(), before.waiting.items())
+  spec (passing, waiting) = (after.passing.items(), after.waiting.items())
+
+  require are_all_ahead(passed, waited), every mark in passing { not is_ahead(last, mark) }
+  require is_permutation(joined, passed + [rival]), is_permutation(passing + [last], joined)
+  require is_permutation(waiting, waited + [last])
+
+  claim are_all_ahead(passing, waiting)
+
+  permutation_transitive(passing + [last], joined, passed + [rival])
+  if last == rival { prove is_permutation(passing, passed) } else { prove passed.has(last) }
+  prove are_all_ahead(passing, waited)
 }

@@ -26,7 +26,7 @@ proof fn reach_is_best<Id>(
   }
 }
 
-proof fn endings_are_within_reach<Id>(items: [Item<Id, Int>], total: Int, scores: [Int]) {
+internal proof fn endings_are_within_reach<Id>(items: [Item<Id, Int>], total: Int, scores: [Int]) {
   require is_ending(items, total, scores)
   claim every index, score in scores { score <= reach_of(items, total, index) } by {
     prove score - items[index].low

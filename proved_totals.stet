@@ -1,0 +1,241 @@
+// The laws of ranking with a total that take several calls.
+
+part of proved
+
+// Whether some ending is still possible, after bounds were narrowed or the total was lowered.
+spec fn is_later_count(
+  before: [Item<Text, Int>],
+  total_before: Int,
+  after: [Item<Text, Int>],
+  total_after: Int,
+) -> Bool {
+  counts_are_valid(before)
+    and is_narrowing(before, after)
+    and total_after <= total_before
+    and pool_of(after, total_after) >= 0
+}
+
+// A later count never has a wider range, and keeps each certain verdict.
+pub fn count_twice(
+  before: [Item<Text, Int>],
+  total_before: Int,
+  after: [Item<Text, Int>],
+  total_after: Int,
+  places: Size,
+) -> (Ranking<Text>, Ranking<Text>) {
+  spec is_later = is_later_count(before, total_before, after, total_after)
+  claim if is_later { succeeds and only_sharpened(result.0, result.1) }
+
+  proof later_count_has_fewer_endings(before, total_before, after, total_after)
+  (rank_with_total(before, places, total_before), rank_with_total(after, places, total_after))
+}
+
+proof fn later_count_has_fewer_endings(
+  before: [Item<Text, Int>],
+  total_before: Int,
+  after: [Item<Text, Int>],
+  total_after: Int,
+) {
+  claim if is_later_count(before, total_before, after, total_after) {
+    pool_of(before, total_before) >= pool_of(after, total_after) and every scores: List<Int> {
+      if is_ending(after, total_after, scores) { is_ending(before, total_before, scores) }
+    }
+  }
+}
+
+// An item that is given its votes to clinch, or more, is ranked as certainly in. With fewer, or if
+// the answer was none, it isn't.
+pub fn give_votes(
+  items: [Item<Text, Int>],
+  places: Size,
+  total: Int,
+  index: Int,
+  votes: Int,
+) -> (Int?, Ranking<Text>) {
+  require 0 <= index < items.size, 0 <= votes, items[index].low + votes <= items[index].high
+  claim if counts_are_valid(items) and votes <= pool_of(items, total) {
+    succeeds
+      and (result.1.standings[index].verdict == :certainly_in)
+        == (result.0 is some(needed) and votes >= needed)
+  }
+
+  var raised = copy items
+  raised[index].low += votes
+  prove identical(raised, with_votes(items, index, votes))
+  (votes_to_clinch(items, places, total, index), rank_with_total(raised, places, total))
+}
+
+// A total that covers every high bound changes no standing.
+pub fn rank_both_ways(
+  items: [Item<Text, Int>],
+  places: Size,
+  total: Int,
+) -> (Ranking<Text>, Ranking<Text>) {
+  spec is_loose = counts_are_valid(items) and items.sum(item => item.high) <= total
+  claim if is_loose { succeeds and result.0.standings == result.1.standings }
+
+  prove if is_loose { pool_of(items, total) >= 0 }
+  free = rank(items, places)
+  pooled = rank_with_total(items, places, total)
+  prove if is_loose {
+    every index, standing in pooled.standings { standing == free.standings[index] }
+  } by {
+    prove every scores: List<Int> {
+      if is_outcome(items, scores) { is_ending(items, total, scores) }
+    }
+
+    prove every index, standing in pooled.standings { standing == free.standings[index] } by {
+      prove is_ending(items, total, best_case(items, index))
+      prove is_ending(items, total, worst_case(items, index))
+      prove reach_of(items, total, index) == items[index].high
+      prove standing.best == free.standings[index].best
+      prove standing.worst == free.standings[index].worst
+    }
+  }
+
+  (free, pooled)
+}
+
+// The advice is in order, by each item's reach.
+pub fn read_advice_with_total(
+  items: [Item<Text, Int>],
+  places: Size,
+  total: Int,
+) -> List<Standing<Text>> {
+  claim if counts_are_valid(items) and pool_of(items, total) >= 0 {
+    succeeds and every later in 0..result.size {
+      every earlier in 0..later {
+        is_advised_before(within_reach(items, total), result[earlier], result[later], places)
+      }
+    }
+  }
+
+  rank_with_total(items, places, total).worth_measuring()
+}
+
+// Making each advised item exact, in any way that the total allows, settles every verdict.
+pub fn count_the_advised(
+  before: [Item<Text, Int>],
+  after: [Item<Text, Int>],
+  places: Size,
+  total: Int,
+) -> (List<Standing<Text>>, Ranking<Text>) {
+  spec is_later = is_later_count(before, total, after, total)
+  claim if is_later {
+    succeeds and if are_measured(result.0, after) { result.1.is_decided() }
+  }
+
+  proof later_count_has_fewer_endings(before, total, after, total)
+  first = rank_with_total(before, places, total)
+  second = rank_with_total(after, places, total)
+  advised = first.worth_measuring()
+  prove if is_later and are_measured(advised, after) {
+    every standing in second.standings { standing.verdict != :undecided }
+  } by {
+    prove every index, standing in first.standings {
+      if standing.verdict == :undecided and not standing.is_exact { lists(advised, index) }
+    }
+
+    prove every index in 0..after.size { is_fixed_or_certain(after, total, places, index) } by {
+      was = first.standings[index]
+      stays_fixed_or_certain(before, after, total, places, index, was.best, was.worst)
+    }
+
+    prove every index, standing in second.standings { standing.verdict != :undecided } by {
+      none_can_drop_out(after, total, places, index, standing.best, standing.worst)
+    }
+  }
+
+  (advised, second)
+}
+
+// Whether any two endings give the item the same score, or else the same side of the cut-off.
+spec fn is_fixed_or_certain(items: [Item<Text, Int>], total: Int, places: Int, index: Int) -> Bool {
+  require 0 <= index < items.size
+
+  every a: List<Int> {
+    every b: List<Int> {
+      if is_ending(items, total, a) and is_ending(items, total, b) {
+        a[index] == b[index] or (rank_of(a, index) <= places) == (rank_of(b, index) <= places)
+      }
+    }
+  }
+}
+
+proof fn stays_fixed_or_certain(
+  before: [Item<Text, Int>],
+  after: [Item<Text, Int>],
+  total: Int,
+  places: Int,
+  index: Int,
+  best: Int,
+  worst: Int,
+) {
+  require 0 <= index < before.size, is_narrowing(before, after)
+  require is_best_rank(before, total, index, best), is_worst_rank(before, total, index, worst)
+  require not best <= places < worst
+    or after[index].low == after[index].high
+    or reach_of(before, total, index) == before[index].low
+  claim is_fixed_or_certain(after, total, places, index)
+
+  prove every scores: List<Int> {
+    if is_ending(after, total, scores) {
+      best <= rank_of(scores, index) <= worst and scores[index] <= reach_of(before, total, index)
+    }
+  } by {
+    prove is_ending(before, total, scores)
+    endings_are_within_reach(before, total, scores)
+  }
+}
+
+proof fn none_can_drop_out(
+  items: [Item<Text, Int>],
+  total: Int,
+  places: Int,
+  index: Int,
+  best: Int,
+  worst: Int,
+) {
+  require 0 <= index < items.size
+  require is_best_rank(items, total, index, best), is_worst_rank(items, total, index, worst)
+  require every other in 0..items.size { is_fixed_or_certain(items, total, places, other) }
+  claim not best <= places < worst
+
+  prove every a: List<Int> {
+    every b: List<Int> {
+      if is_ending(items, total, a) and is_ending(items, total, b) {
+        not rank_of(a, index) <= places < rank_of(b, index)
+      }
+    }
+  } by {
+    dropping_out_takes_a_change(a, b, places, index)
+  }
+}
+
+// Each item finishes ahead of all those in later tiers, in every possible ending.
+pub fn split_count_into_tiers(
+  items: [Item<Text, Int>],
+  places: Size,
+  total: Int,
+) -> List<List<Standing<Text>>> {
+  claim if succeeds {
+    every later in 0..result.size {
+      every earlier in 0..later {
+        every above in result[earlier] {
+          every below in result[later] { always_ends_ahead(items, total, above.index, below.index) }
+        }
+      }
+    }
+  }
+
+  ranking = rank_with_total(items, places, total)
+  tiers = ranking.tiers()
+  proof tiers_hold_the_standings(tiers, ranking.standings)
+  tiers
+}
+
+spec fn always_ends_ahead(items: [Item<Text, Int>], total: Int, a: Int, b: Int) -> Bool {
+  0 <= a < items.size and 0 <= b < items.size and every scores: List<Int> {
+    if is_ending(items, total, scores) { rank_of(scores, a) < rank_of(scores, b) }
+  }
+}
