@@ -113,8 +113,8 @@ proof fn cheapest_first_is_worst<Id>(
   }
 }
 
-proof fn rank_counts_the_item(scores: [Int], index: Int) {
-  require 0 <= index < scores.size
+proof fn rank_counts_the_item<Score: Ordered>(scores: [Score], index: Int) {
+  require 0 <= index < scores.size, scores[index] == scores[index]
   claim rank_of(scores, index) == range_list(0, scores.size).count(
     other => scores[other] > scores[index] or (scores[other] == scores[index] and other <= index)
   )
