@@ -58,13 +58,63 @@ These are the mean numbers of measurements that decided 500 random contests of 5
 | exact | 3 | 12.1 | 17.9 |
 | exact | 10 | 22.1 | 29.2 |
 
+## When the votes come from one pool
+`rank` lets every rival have all the uncounted votes at once, so it calls winners late. For Int scores, `rank_with_total` also takes a total, which is the most that the final scores can add up to. An ending is possible if each score is within its bounds, and their sum is at most the total. It may be less, since ballots can be spoiled.
+
+| A ballot marks | Low bound | High bound | Total |
+|-|-|-|-|
+| One candidate | The count so far | The count, plus the ballots left | The sum of the counts, plus the ballots left |
+| Up to `m` candidates, once each | The count so far | The count, plus the ballots left | The sum of the counts, plus `m` times the ballots left |
+
+```stet
+import local/rankbounds { Item, rank_with_total, votes_to_clinch }
+
+fn report(counts: [(Text, Int)], places: Size, ballots_left: Int, marks_each: Int) -> Text {
+  items = counts.map(((id, count)) => Item { id, low: count, high: count + ballots_left })
+  total = items.sum(item => item.low) + ballots_left * marks_each
+  rank_with_total(items, places, total).standings.map(it => {
+    needed = votes_to_clinch(items, places, total, it.index)
+    if needed is some(votes) { "{it.id} needs {votes}" } else { "{it.id} can't clinch" }
+  }).join(", ")
+}
+
+fn main() {
+  counts: List<(Text, Int)> = [("Ada", 40), ("Bo", 34), ("Cy", 34)]
+  one_mark = report(counts, places: 2, ballots_left: 10, marks_each: 1)
+  Console.print(one_mark)  // Ada needs 0, Bo needs 5, Cy needs 6
+  two_marks = report(counts, places: 2, ballots_left: 10, marks_each: 2)
+  Console.print(two_marks)  // Ada needs 3, Bo needs 9, Cy needs 9
+}
+```
+
+The *pool* is the total minus the sum of the low bounds. An item's *reach* is its low bound plus the pool, or its high bound if that is less. Bounds and totals may be as large as `Int.max_value()`, so that serves as a high bound for no limit.
+
+| Call | What it gives |
+|-|-|
+| `rank_with_total(items, places, total)` | A `Ranking`, whose ranges, verdicts and tiers are over the possible endings only, by the same tie rule. An item is exact when its reach equals its low bound, and the advice has each reach in place of the high bound. If the high bounds add up to no more than the total, it's what `rank` gives. |
+| `votes_to_clinch(items, places, total, index)` | The least that this item's low bound has to rise by, within its reach, to make it certainly in, with the total and all other bounds unchanged. It's 0 if the item is certainly in already. It's none if no amount is enough, which can happen to an undecided item too. |
+
+They fail with the first of these that applies:
+1. `InvalidCount { index }`, at the first item whose low bound is negative, or above its high one.
+2. `InvalidTotal { total }`, if the total is below the sum of the low bounds.
+3. `NoSuchItem { index }`, if `votes_to_clinch` is asked about an index that isn't in the list.
+
+Each takes O(n log n) time, and up to about 50 ms for 100,000 items. `votes_to_clinch` sorts the items anew on each call.
+
+**What doesn't hold with a total.** `rank` promises these, and `rank_with_total` doesn't:
+- *Narrowing only the items that aren't advised changes no verdict.* Votes for such an item shrink the pool, and can settle others.
+- *Ranges, certain verdicts and tiers hold for any scores within the bounds.* They needn't if the scores add up to more than the total, so a total that's too low can call the wrong winner.
+- *An item does best at its high bound, and worst with every rival at theirs.* The pool may not allow either.
+- *An item is exact just when its bounds are equal.* Once the pool is empty, every item is exact, and none is advised.
+- *Any bounds that aren't crossed are accepted, so items can be measured anywhere within them.* A negative low bound is refused, and so are low bounds that add up to more than the total.
+
 ## Good to know
-- A score is any ordered type, such as Int, F64, a Decimal or a tuple. Both bounds are included, and a float's may be infinite. If lower is better, pass `low: -slowest, high: -fastest`. That needs a score that can be negated, so turn an unsigned number into a wider signed one, or a Moment into a Duration, and negate each part of a tuple. Negating `Int.min_value()` overflows.
+- For `rank`, a score is any ordered type, such as Int, F64, a Decimal or a tuple. Both bounds are included, and a float's may be infinite. If lower is better, pass `low: -slowest, high: -fastest`. That needs a score that can be negated, so turn an unsigned number into a wider signed one, or a Moment into a Duration, and negate each part of a tuple. Negating `Int.min_value()` overflows.
 - An id is any value that can be copied. It's only a label, so ids may repeat.
-- Each score is taken to be free of the others. If yours are linked, as by a shared pool of votes, the ranges and certain verdicts still hold, but a range may be wider than it need be, and an undecided item may really be settled.
+- `rank` takes each score to be free of the others. If yours are linked, the ranges and certain verdicts still hold, but a range may be wider than it need be, and an undecided item may really be settled. For a shared pool of votes, use `rank_with_total`.
 - Both ends of a range can be reached, but a tie may rule out a rank between them. If the second and third items tie, the first can't finish between them.
 - Rankings can be compared with `==`, and equal ones give the same advice. A `Ranking` has a private field, so a pattern that takes one apart has to end with `..`.
-- It takes O(n log n) time. A million items, with their tiers and advice, take up to about half a second and 215 MB, with Int scores.
+- `rank` takes O(n log n) time. A million items, with their tiers and advice, take up to about half a second and 215 MB, with Int scores.
 
 ## What's proved
 These hold for any number of items and places. They're proved for Int and F64 scores with Text ids, against the definition of a rank in meaning.stet. The claims are in rankbounds.stet, and those that take several calls are in proved.stet.
