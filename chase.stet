@@ -38,6 +38,8 @@ pub fn Chase.turn_to(edit self, target: Mark<Int>) {
 
   @target = target
   @lifted.set(target.index, false)
+
+  // The new target is easier to pass, so the pool still pays for those that are passing.
   prove if (old self).is_valid() and (old self).is_next(target) { @spent() <= (old self).spent() }
 }
 

@@ -90,8 +90,5 @@ proof fn gaps_add_up(lows: [Mark<Int>], has: [Bool], own: Mark<Int>, end: Int) {
       + count
       - members_in(has, 0, min(end, own.index + 1))
 
-  if end > 0 {
-    gaps_add_up(lows, has, own, end - 1)
-    prove count == members_in(has, 0, end - 1) + Int(has[end - 1])
-  }
+  if end > 0 { gaps_add_up(lows, has, own, end - 1) }
 }

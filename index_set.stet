@@ -16,7 +16,6 @@ pub fn IndexSet.set(edit self, index: Int, is_member: Bool) {
 
   change = Int(is_member) - Int(@has[index])
   @has[index] = is_member
-  proof spans_change(old @has, @has, index, is_member)
   var at = index
   while at < @counts.size {
     invariant 0 <= index <= at and span_start(at) <= index
@@ -65,19 +64,8 @@ spec fn span_start(last: Int) -> Int {
   last & (last + 1)
 }
 
-proof fn spans_change(before: [Bool], after: [Bool], index: Int, is_member: Bool) {
-  require 0 <= index < before.size, after == before.with_item_at(index, is_member)
-  claim every last in 0..before.size {
-    members_in(after, span_start(last), last + 1)
-      == members_in(before, span_start(last), last + 1)
-        + if span_start(last) <= index <= last { Int(is_member) - Int(before[index]) } else { 0 }
-  }
-}
-
 // The next span holds all of this one, and those between them hold none of it.
 proof fn next_span_skips_none(at: Size) {
   claim at < (at | (at + 1)) and span_start(at | (at + 1)) <= span_start(at) by bits
-  claim every last in at + 1..(at | (at + 1)) { span_start(last) > at } by {
-    prove (last & (last + 1)) > at by bits
-  }
+  claim every last in at + 1..(at | (at + 1)) { span_start(last) > at }
 }

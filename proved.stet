@@ -3,10 +3,9 @@
 part proved_totals, proofs/places, proofs/tiers
 
 import ./rankbounds {
-  Item, Ranking, Standing, best_case, bounds_are_valid, counts_are_valid, endings_are_within_reach,
-  is_advised_before, is_always_in, is_best_rank, is_ending, is_outcome, is_unbroken, is_worst_rank,
-  pool_of, rank, rank_of, rank_with_total, reach_of, votes_to_clinch, with_votes, within_reach,
-  worst_case,
+  Item, Ranking, Standing, best_case, bounds_are_valid, counts_are_valid, is_advised_before,
+  is_always_in, is_best_rank, is_ending, is_outcome, is_unbroken, is_worst_rank, pool_of, rank,
+  rank_of, rank_with_total, reach_of, votes_to_clinch, with_votes, within_reach, worst_case,
 }
 
 // Whether these are the same items, each with valid bounds that lie within those it had before.

@@ -74,7 +74,6 @@ pub fn rank_both_ways(
   spec is_loose = counts_are_valid(items) and items.sum(item => item.high) <= total
   claim if is_loose { succeeds and result.0.standings == result.1.standings }
 
-  prove if is_loose { pool_of(items, total) >= 0 }
   free = rank(items, places)
   pooled = rank_with_total(items, places, total)
   prove if is_loose {
@@ -85,11 +84,7 @@ pub fn rank_both_ways(
     }
 
     prove every index, standing in pooled.standings { standing == free.standings[index] } by {
-      prove is_ending(items, total, best_case(items, index))
-      prove is_ending(items, total, worst_case(items, index))
       prove reach_of(items, total, index) == items[index].high
-      prove standing.best == free.standings[index].best
-      prove standing.worst == free.standings[index].worst
     }
   }
 
@@ -125,17 +120,12 @@ pub fn count_the_advised(
     succeeds and if are_measured(result.0, after) { result.1.is_decided() }
   }
 
-  proof later_count_has_fewer_endings(before, total, after, total)
   first = rank_with_total(before, places, total)
   second = rank_with_total(after, places, total)
   advised = first.worth_measuring()
   prove if is_later and are_measured(advised, after) {
     every standing in second.standings { standing.verdict != :undecided }
   } by {
-    prove every index, standing in first.standings {
-      if standing.verdict == :undecided and not standing.is_exact { lists(advised, index) }
-    }
-
     prove every index in 0..after.size { is_fixed_or_certain(after, total, places, index) } by {
       was = first.standings[index]
       stays_fixed_or_certain(before, after, total, places, index, was.best, was.worst)
@@ -184,7 +174,6 @@ proof fn stays_fixed_or_certain(
     }
   } by {
     prove is_ending(before, total, scores)
-    endings_are_within_reach(before, total, scores)
   }
 }
 

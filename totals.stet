@@ -59,7 +59,7 @@ pub fn rank_with_total<Id: Copy>(items: [Item<Id, Int>], places: Size, total: In
     }
   }
 
-  // From this, proved.stet shows that the advice is in order.
+  // From this, proved_totals.stet shows that the advice is in order.
   claim if succeeds {
     are_tie_breaks(result.tie_breaks, within_reach(items, total), result.standings, places)
   }

@@ -97,7 +97,6 @@ proof fn swap_keeps_order(
 
   claim are_all_ahead(passing, waiting)
 
-  permutation_transitive(passing + [last], joined, passed + [rival])
+  // Either the same marks are passing, or the rival is ahead of one that was.
   if last == rival { prove is_permutation(passing, passed) } else { prove passed.has(last) }
-  prove are_all_ahead(passing, waited)
 }

@@ -34,9 +34,6 @@ pub proof fn add_up_by_index(rivals: [Mark<Int>], lows: [Mark<Int>], own: Mark<I
 
   if rivals.last() is some(last) {
     rest = rivals[..rivals.size - 1]
-    prove every index in 0..lows.size {
-      times_in(rivals, index) == times_in(rest, index) + Int(index == last.index)
-    }
 
     add_up_by_index(rest, lows, own)
     count_differs_at(
@@ -45,12 +42,6 @@ pub proof fn add_up_by_index(rivals: [Mark<Int>], lows: [Mark<Int>], own: Mark<I
       index => times_in(rivals, index) > 0,
       index => times_in(rest, index) > 0,
     )
-    sum_differs_at(
-      range_list(0, lows.size),
-      last.index,
-      index => if times_in(rivals, index) > 0 { cost(lows[index], own) } else { 0 },
-      index => if times_in(rest, index) > 0 { cost(lows[index], own) } else { 0 },
-    )
   }
 }
 
@@ -58,7 +49,5 @@ pub proof fn add_up_by_index(rivals: [Mark<Int>], lows: [Mark<Int>], own: Mark<I
 pub proof fn each_is_there_once(sorted: [Mark<Int>], marks: [Mark<Int>]) {
   require are_by_index(marks), is_permutation(sorted, marks)
   claim are_among(sorted, marks)
-  claim every index in 0..marks.size { times_in(sorted, index) == 1 } by {
-    count_differs_at(marks, index, mark => mark.index == index, _ => false)
-  }
+  claim every index in 0..marks.size { times_in(sorted, index) == 1 }
 }

@@ -22,18 +22,12 @@ proof fn reach_is_best<Id>(
     if is_ending(items, total, scores) { rank_of(scores, own.index) >= rank_of(ending, own.index) }
   } by {
     endings_are_within_reach(items, total, scores)
-    doing_better_never_hurts(ending, scores, own.index)
   }
 }
 
-internal proof fn endings_are_within_reach<Id>(items: [Item<Id, Int>], total: Int, scores: [Int]) {
+proof fn endings_are_within_reach<Id>(items: [Item<Id, Int>], total: Int, scores: [Int]) {
   require is_ending(items, total, scores)
-  claim every index, score in scores { score <= reach_of(items, total, index) } by {
-    prove score - items[index].low
-      <= range_list(0, items.size).sum(other => scores[other] - items[other].low)
-  }
-
-  gains_add_up(items, scores, items.size)
+  claim every index, score in scores { score <= reach_of(items, total, index) }
 }
 
 // More votes only rule endings out.

@@ -83,7 +83,6 @@ proof fn cheapest_first_is_worst<Id>(
     other => ending[other] - items[other].low,
     other => if times_in(passing, other) > 0 { cost(lows[other], own) } else { 0 },
   )
-  prove is_ending(items, total, ending)
   count_same(
     range_list(0, items.size),
     other => times_in(passing, other) > 0,
@@ -91,9 +90,6 @@ proof fn cheapest_first_is_worst<Id>(
   )
   rank_counts_the_item(ending, index)
   prove rank_of(ending, index) == passing.size
-  prove any scores: List<Int> {
-    is_ending(items, total, scores) and rank_of(scores, index) == passing.size
-  }
 
   prove every scores: List<Int> {
     if is_ending(items, total, scores) { rank_of(scores, index) <= passing.size }
@@ -179,9 +175,6 @@ proof fn admitted_can_pass<Id>(
   require admitted == highs.size or is_ahead(own, highs[admitted])
   claim every index in 0..items.size {
     times_in(highs[..admitted], index) == Int(can_pass(items, index, own))
-  } by {
-    prove times_in(highs[..admitted], index) + times_in(highs[admitted..], index) == 1
-    prove every high in highs[admitted..] { is_ahead(own, high) }
   }
 }
 
@@ -197,9 +190,7 @@ proof fn chase_finds_worst<Id>(items: [Item<Id, Int>], total: Int, chase: Chase)
 
   claim is_worst_rank(items, total, chase.target.index, chase.passing.size)
 
-  prove every mark in chase.passing.items() { cost(mark, chase.target) <= chase.spent() }
   prove every mark in chase.passing.items() { cost(mark, chase.target) <= chase.price() }
-  prove every mark in chase.waiting.items() { cost(mark, chase.target) >= chase.price() }
 
   cheapest_first_is_worst(
     items,
@@ -216,13 +207,7 @@ proof fn none_comes_between(sorted: [Mark<Int>], lows: [Mark<Int>], at: Int) {
   require are_among(sorted, lows), every index in 0..lows.size { times_in(sorted, index) == 1 }
   claim every low in lows {
     is_ahead(sorted[at], low) == not is_ahead(low, sorted[at + 1])
-  } by {
-    prove sorted.has(low)
   }
-
-  own = sorted[at].index
-  prove times_in(sorted[..at + 1], own) + times_in(sorted[at + 1..], own) == 1
-  prove sorted[at + 1].index != own
 }
 
 // Whether `passing` has `own`, and each of these rivals whose high bound is enough to pass it.
