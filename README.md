@@ -117,7 +117,7 @@ Each takes O(n log n) time, and up to about 50 ms for 100,000 items. `votes_to_c
 - `rank` takes O(n log n) time. A million items, with their tiers and advice, take up to about half a second and 215 MB, with Int scores.
 
 ## What's proved
-These hold for any number of items and places. They're proved for Int and F64 scores with Text ids, against the definition of a rank in meaning.stet. The claims are in rankbounds.stet, and those that take several calls are in proved.stet.
+These hold of `rank`, for any number of items and places. They're proved for Int and F64 scores with Text ids, against the definition of a rank in meaning.stet. The claims are in rankbounds.stet, and those that take several calls are in proved.stet.
 
 - **Ranges.** For any scores within the bounds, each item's rank is in its range, and both ends of the range can be reached. Ties follow the rule above.
 - **Verdicts.** An item that is certainly in or certainly out is so for any scores within the bounds, and an undecided one can go either way. `with_verdict` lists just the items that have that verdict, in the order given, and `is_decided` is true just when no item can go either way.
@@ -127,18 +127,29 @@ These hold for any number of items and places. They're proved for Int and F64 sc
 - **Advice.** `worth_measuring` lists each undecided item that isn't exact, once, and no others, in the order of the four rules above. Making all of those exact, anywhere within their bounds, decides every verdict. Narrowing only the other items changes no verdict.
 - **Refusals.** `rank` fails only for crossed bounds or a NaN, and always for those. The failure has the index of the first such item.
 
+With a total, these are proved for Text ids, and any bounds, places and total. The claims are in totals.stet and proved_totals.stet.
+
+- **Ranges and verdicts.** Each item's rank is in its range in every possible ending, and possible endings reach both ends. An item is certainly in just when its worst rank makes the top places, and undecided just when only its best one does.
+- **Narrowing.** Narrowing bounds or lowering the total, while some ending remains possible, never widens a range or changes a certain verdict.
+- **Votes to clinch.** The answer is within the item's reach. Given that many votes or more, the item is ranked as certainly in, and given fewer it isn't. If the answer is none, no amount within its reach is enough.
+- **Tiers.** Each item is in exactly one tier, and finishes ahead of every item in a later one, in every possible ending.
+- **Advice.** An item is exact just when its reach equals its low bound. The advice lists each undecided item that isn't exact, once, in the order of the four rules, by reach. Making all of those exact, in any way that the total allows, decides every verdict.
+- **A total that covers every high bound** gives the same standings as `rank`.
+- **Refusals.** Both calls fail only for the causes listed above, and always for those, with the first that applies.
+
 Where the proofs stop:
 - Those about narrowing and measuring take the items to stay in the same order, with the same number of places.
 - The advice is proved to follow its rule of thumb. That needn't save measurements. The proof takes the standard library's word that a sort only asks for the keys of the list's own items.
-- That no call panics is proved when a program that imports the package is released, for the types that it uses. test/importer.sh makes such releases, with Int, F64, Decimal, tuple, list and record scores.
+- That no call panics is proved when a program that imports the package is released, for the types that it uses. The importer scripts in test/ and slow/ make such releases, with Int, F64, Decimal, tuple, list and record scores.
 
 No rule is left to a check at run time.
 
 ## What's only tested
 - **Other types of score.** Generated contests get the same standings and advice with u64, F32, Decimal, Duration, Text, tuple, list and record scores as with Ints. Examples try a NaN inside a tuple.
 - **What the advice saves.** test/savings.stet fails unless it beats list order in each row of the table above.
-- **The text of a failure** has one example.
-- **That an importer can be released.** test/importer.sh releases and runs the example above, and checks what it prints against its comments. It does the same for programs with claims and proved guards of their own, and for a type of score whose order the prover can't follow.
-- **Size.** test/large.stet ranks a million items, and checks the order of their advice. The time and the memory were measured by hand, and no test or proof limits them.
+- **With a total,** that no tier could be split, and that a total which covers every high bound gives a ranking that is `==` to `rank`'s.
+- **The text of each failure** has one example.
+- **That an importer can be released.** test/importer.sh releases and runs the examples above, and checks what they print against their comments. It and test/importer_total.sh do the same for programs with claims and proved guards of their own. slow/importer_types.sh does it for other types of score, including one whose order the prover can't follow. That takes over a minute, so run it by hand.
+- **Size.** test/large.stet ranks a million items, and checks the order of their advice. The time and the memory were measured by hand, and no test or proof limits them. test/large_count.stet ranks 100,000 items with a total, in six shapes with five pools each, and fails if that or finding an item's votes to clinch takes over two seconds.
 
-The tests also check the proved rules against models that share nothing with the claims (tests/model.tests). For every contest of up to four items and three scores, and for generated ones with up to six items, they play out every ending and every result of measuring the advised items. They check the tiers and the advice on generated contests of up to 100 items too.
+The tests also check the proved rules against models that share nothing with the claims (tests/model.tests). For every contest of up to four items and three scores, and for generated ones with up to six items, they play out every ending and every result of measuring the advised items. They check the tiers and the advice on generated contests of up to 100 items too. tests/totals_model.tests plays out the small contests with totals and votes to clinch, and compares the ranges of larger ones with a plain way to find them.
