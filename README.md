@@ -99,7 +99,7 @@ They fail with the first of these that applies:
 2. `InvalidTotal { total }`, if the total is below the sum of the low bounds.
 3. `NoSuchItem { index }`, if `votes_to_clinch` is asked about an index that isn't in the list.
 
-Each takes O(n log n) time, and up to about 50 ms for 100,000 items. `votes_to_clinch` sorts the items anew on each call.
+Each takes O(n log n) time, and under a tenth of a second for 100,000 items. `votes_to_clinch` sorts the items anew on each call.
 
 **What doesn't hold with a total.** `rank` promises these, and `rank_with_total` doesn't:
 - *Narrowing only the items that aren't advised changes no verdict.* Votes for such an item shrink the pool, and can settle others.
