@@ -1,9 +1,17 @@
 # Notes
 
 ## Open questions about the spec
-None.
+- **When the lowest score wins, who takes a tie?** The ticket "Let the lowest score win" asks for the
+  table upside down: of n items, ranks b to w become n + 1 - w to n + 1 - b. That would give a tie to
+  the item listed last, against rule 5, which the ticket doesn't name. So rule 5 is kept: if A and
+  then B both score exactly 5, A ranks 1 whichever score wins, where the formula would put B first.
+  That is also what negating the bounds gives. The two only differ where one item's low bound equals
+  another's high bound, which none of the ticket's cases has. If the item listed last should win,
+  rule 5 and SPEC.md's one rule for ties have to change.
 
 ## Rules that must always hold
+Rules 1 to 8 hold whether the highest or the lowest score wins.
+
 1. Whatever the scores turn out to be within their bounds, each item's rank is in its reported range.
 2. Each item can really reach both its best and its worst reported rank.
 3. An item is certainly in if it makes the top places whatever happens, certainly out if it never
@@ -17,7 +25,8 @@ None.
    minus its best rank. Its distance to in is its worst rank minus the number of places.
    - The item whose smaller distance is greater comes first.
    - Among items that are equal on that, first come those whose distance to out is no more than their
-     distance to in, by highest high bound. Then come the rest, by lowest low bound.
+     distance to in, by highest high bound. Then come the rest, by lowest low bound. If the lowest
+     score wins, the former go by lowest low bound, and the rest by highest high bound.
    - Where the bounds being compared are equal, the item listed first comes first.
 9. With a total, an ending is possible if each score is a whole number within its bounds, and their
    sum is at most the total. Rules 1 to 8 then hold over the possible endings only. The pool is the
@@ -35,7 +44,11 @@ None.
 ## The owner's decisions
 - Ties go by the order of the list, and not by id. Keeping the items in the same order from call to
   call is the caller's job.
-- A higher score is better.
+- A higher score is better, unless `rank` is told that the lowest wins. The low bound is still the
+  smaller one then, rank 1 is still the winner, and the same items and types of score are accepted.
+  It takes about as long. A total, and the votes to clinch, are for higher scores only.
+- Ties aside, letting the lowest score win turns the table upside down. Of n items, one that ranked
+  from b to w ranks from n + 1 - w to n + 1 - b, and the tiers come in the opposite order.
 - `rank` takes each score to be free of the others. A shared pool of votes needs `rank_with_total`.
 - It's acceptable that an importer's pattern for a Ranking has to end with `..`.
 - With a total, ranking 100,000 items takes two seconds at most, and so does finding one item's
