@@ -8,29 +8,36 @@ fn tie_breaks_of<Id, Score: Ordered + Copy>(
   items: [Item<Id, Score>],
   standings: [Standing<Id>],
   places: Size,
+  winner: Winner,
 ) -> List<Size> {
   require standings.size == items.size
   claim result.size == items.size
-  claim if are_standings_of(standings, items) { are_tie_breaks(result, items, standings, places) }
+  claim if are_standings_of(standings, items) {
+    are_tie_breaks(result, items, standings, places, winner)
+  }
 
-  var highs = List<Mark<Score>>(), lows = List<Mark<Score>>()
+  var near_out = List<Mark<Score>>(), near_in = List<Mark<Score>>()
   for index, standing in standings {
     // An importer's release needs this, to prove `turns[mark.index]` for any type of score.
-    invariant (every mark in highs { 0 <= mark.index < index })
-      and every mark in lows { 0 <= mark.index < index }
+    invariant (every mark in near_out { 0 <= mark.index < index })
+      and every mark in near_in { 0 <= mark.index < index }
 
-    invariant are_marks_of(highs, items, standings[..index], places, lean_out: true)
-    invariant are_marks_of(lows, items, standings[..index], places, lean_out: false)
+    invariant are_marks_of(near_out, items, standings[..index], places, winner, lean_out: true)
+    invariant are_marks_of(near_in, items, standings[..index], places, winner, lean_out: false)
 
     if not standing.is_worth_measuring() { continue }
     if standing.distance_to_out(places) <= standing.distance_to_in(places) {
-      highs.push(Mark { score: items[index].high, index })
+      near_out.push(Mark { score: items[index].best_bound(winner), index })
     } else {
-      lows.push(Mark { score: items[index].low, index })
+      near_in.push(Mark { score: items[index].worst_bound(winner), index })
     }
   }
 
-  in_order = highest_first(highs) + lowest_first(lows)
+  in_order = match winner {
+    :highest => highest_first(near_out) + lowest_first(near_in)
+    :lowest => lowest_first(near_out) + highest_first(near_in)
+  }
+
   prove every index, standing in standings {
     if standing.is_worth_measuring() {
       any mark in in_order { mark.index == index }
@@ -45,6 +52,7 @@ fn tie_breaks_of<Id, Score: Ordered + Copy>(
           standings[in_order[earlier].index],
           standings[in_order[later].index],
           places,
+          winner,
         )
       }
     }
@@ -60,6 +68,20 @@ fn tie_breaks_of<Id, Score: Ordered + Copy>(
   }
 
   turns
+}
+
+fn Item.best_bound<Id, Score: Copy>(self, winner: Winner) -> Score {
+  match winner {
+    :highest => @high
+    :lowest => @low
+  }
+}
+
+fn Item.worst_bound<Id, Score: Copy>(self, winner: Winner) -> Score {
+  match winner {
+    :highest => @low
+    :lowest => @high
+  }
 }
 
 fn Standing.is_worth_measuring(self) -> Bool { @verdict == :undecided and not @is_exact }

@@ -9,6 +9,7 @@ proof fn counting_gives_rank<Score: Ordered>(
   sorted: [Mark<Score>],
   index: Int,
   own: Mark<Score>,
+  winner: Winner,
 ) {
   require 0 <= index < scores.size, marks.size == scores.size, is_permutation(sorted, marks)
   require own.index == index, identical(own.score, scores[index])
@@ -16,35 +17,55 @@ proof fn counting_gives_rank<Score: Ordered>(
     mark.index == at and (at == index or identical(mark.score, scores[at]))
   }
 
-  claim rank_of(scores, index)
-    == 1 + sorted.count(mark => is_ahead(mark, own)) - Int(is_ahead(marks[index], own))
+  claim rank_for(scores, index, winner)
+    == 1
+      + sorted.count(mark => is_ahead(mark, own, winner))
+      - Int(is_ahead(marks[index], own, winner))
 
   count_differs_at(
     range_list(0, scores.size),
     index,
-    other => is_ahead(marks[other], own),
-    other => scores[other] > scores[index] or (scores[other] == scores[index] and other < index),
+    other => is_ahead(marks[other], own, winner),
+    other => is_better(scores[other], scores[index], winner)
+      or (scores[other] == scores[index] and other < index),
   )
 }
 
 // No outcome is better for an item than its best case, or worse than its worst case.
-proof fn cases_are_extremes<Id, Score: Ordered>(items: [Item<Id, Score>], scores: [Score]) {
+proof fn cases_are_extremes<Id, Score: Ordered>(
+  items: [Item<Id, Score>],
+  scores: [Score],
+  winner: Winner,
+) {
   require is_outcome(items, scores)
   claim every index in 0..items.size {
-    rank_of(best_case(items, index), index)
-      <= rank_of(scores, index)
-      <= rank_of(worst_case(items, index), index)
+    rank_for(best_case_for(items, index, winner), index, winner)
+      <= rank_for(scores, index, winner)
+      <= rank_for(worst_case_for(items, index, winner), index, winner)
   } by {
-    doing_better_never_hurts(best_case(items, index), scores, index)
-    doing_better_never_hurts(scores, worst_case(items, index), index)
+    doing_better_never_hurts(best_case_for(items, index, winner), scores, index, winner)
+    doing_better_never_hurts(scores, worst_case_for(items, index, winner), index, winner)
   }
 }
 
-// An item's rank is no worse if its score rises, and its rivals' scores fall.
-proof fn doing_better_never_hurts<Score: Ordered>(better: [Score], worse: [Score], index: Int) {
-  require 0 <= index < better.size, worse.size == better.size, better[index] >= worse[index]
-  require every other in 0..better.size { other == index or better[other] <= worse[other] }
-  claim rank_of(better, index) <= rank_of(worse, index)
+spec fn is_as_good<Score: Ordered>(a: Score, b: Score, winner: Winner) -> Bool {
+  if winner == :highest { a >= b } else { a <= b }
+}
+
+// An item's rank is no worse if its score gets better, and its rivals' scores get worse.
+proof fn doing_better_never_hurts<Score: Ordered>(
+  better: [Score],
+  worse: [Score],
+  index: Int,
+  winner: Winner,
+) {
+  require 0 <= index < better.size, worse.size == better.size
+  require is_as_good(better[index], worse[index], winner)
+  require every other in 0..better.size {
+    other == index or is_as_good(worse[other], better[other], winner)
+  }
+
+  claim rank_for(better, index, winner) <= rank_for(worse, index, winner)
 }
 
 // How many of the ranks in `from..to` are on each side of the cut-off.

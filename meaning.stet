@@ -2,12 +2,26 @@
 
 part of rankbounds
 
+// Whether the first score finishes ahead of the second, without a tie.
+spec fn is_better<Score: Ordered>(a: Score, b: Score, winner: Winner) -> Bool {
+  if winner == :highest { a > b } else { a < b }
+}
+
+spec fn best_score<Id, Score>(item: Item<Id, Score>, winner: Winner) -> Score {
+  if winner == :highest { item.high } else { item.low }
+}
+
+spec fn worst_score<Id, Score>(item: Item<Id, Score>, winner: Winner) -> Score {
+  if winner == :highest { item.low } else { item.high }
+}
+
 // The rank that an item gets once all the scores are known, by the tie rule.
-pub spec fn rank_of<Score: Ordered>(scores: [Score], index: Int) -> Int {
+pub spec fn rank_for<Score: Ordered>(scores: [Score], index: Int, winner: Winner) -> Int {
   require 0 <= index < scores.size
 
   1 + range_list(0, scores.size).count(
-    other => scores[other] > scores[index] or (scores[other] == scores[index] and other < index)
+    other => is_better(scores[other], scores[index], winner)
+      or (scores[other] == scores[index] and other < index)
   )
 }
 
@@ -24,18 +38,26 @@ pub spec fn bounds_are_valid<Id, Score: Ordered>(items: [Item<Id, Score>]) -> Bo
   }
 }
 
-// The scores if one item gets its high bound, and the rest their low ones.
-pub spec fn best_case<Id, Score>(items: [Item<Id, Score>], index: Int) -> [Score] {
+// The scores if one item gets its best bound, and the rest their worst ones.
+pub spec fn best_case_for<Id, Score>(
+  items: [Item<Id, Score>],
+  index: Int,
+  winner: Winner,
+) -> [Score] {
   require 0 <= index < items.size
 
-  items.map(item => item.low).with_item_at(index, items[index].high)
+  items.map(item => worst_score(item, winner)).with_item_at(index, best_score(items[index], winner))
 }
 
-// The scores if one item gets its low bound, and the rest their high ones.
-pub spec fn worst_case<Id, Score>(items: [Item<Id, Score>], index: Int) -> [Score] {
+// The scores if one item gets its worst bound, and the rest their best ones.
+pub spec fn worst_case_for<Id, Score>(
+  items: [Item<Id, Score>],
+  index: Int,
+  winner: Winner,
+) -> [Score] {
   require 0 <= index < items.size
 
-  items.map(item => item.high).with_item_at(index, items[index].low)
+  items.map(item => best_score(item, winner)).with_item_at(index, worst_score(items[index], winner))
 }
 
 // Whether every item's worst rank is above the best rank of every item in a later tier.
@@ -86,14 +108,16 @@ spec fn wins_tie<Id, Score: Ordered>(
   a: Standing<Id>,
   b: Standing<Id>,
   places: Int,
+  winner: Winner,
 ) -> Bool {
   require a.index < items.size, b.index < items.size
 
+  by_high = if winner == :highest { leans_out(a, places) } else { not leans_out(a, places) }
   if leans_out(a, places) != leans_out(b, places) {
     leans_out(a, places)
-  } else if leans_out(a, places) and items[a.index].high != items[b.index].high {
+  } else if by_high and items[a.index].high != items[b.index].high {
     items[a.index].high > items[b.index].high
-  } else if not leans_out(a, places) and items[a.index].low != items[b.index].low {
+  } else if not by_high and items[a.index].low != items[b.index].low {
     items[a.index].low < items[b.index].low
   } else {
     a.index < b.index
@@ -101,6 +125,39 @@ spec fn wins_tie<Id, Score: Ordered>(
 }
 
 // The whole order of the advice: further from a verdict, and then by the bounds.
+pub spec fn is_advised_before_for<Id, Score: Ordered>(
+  items: [Item<Id, Score>],
+  a: Standing<Id>,
+  b: Standing<Id>,
+  places: Int,
+  winner: Winner,
+) -> Bool {
+  require a.index < items.size, b.index < items.size
+
+  ranks_to_lose(a, places) > ranks_to_lose(b, places)
+    or (ranks_to_lose(a, places) == ranks_to_lose(b, places)
+      and wins_tie(items, a, b, places, winner))
+}
+
+// The next four are for when the highest score wins. A spec function can't have a default.
+pub spec fn rank_of<Score: Ordered>(scores: [Score], index: Int) -> Int {
+  require 0 <= index < scores.size
+
+  rank_for(scores, index, :highest)
+}
+
+pub spec fn best_case<Id, Score>(items: [Item<Id, Score>], index: Int) -> [Score] {
+  require 0 <= index < items.size
+
+  best_case_for(items, index, :highest)
+}
+
+pub spec fn worst_case<Id, Score>(items: [Item<Id, Score>], index: Int) -> [Score] {
+  require 0 <= index < items.size
+
+  worst_case_for(items, index, :highest)
+}
+
 pub spec fn is_advised_before<Id, Score: Ordered>(
   items: [Item<Id, Score>],
   a: Standing<Id>,
@@ -109,8 +166,7 @@ pub spec fn is_advised_before<Id, Score: Ordered>(
 ) -> Bool {
   require a.index < items.size, b.index < items.size
 
-  ranks_to_lose(a, places) > ranks_to_lose(b, places)
-    or (ranks_to_lose(a, places) == ranks_to_lose(b, places) and wins_tie(items, a, b, places))
+  is_advised_before_for(items, a, b, places, :highest)
 }
 
 // Whether these could be the items' final scores, if they can add up to no more than the total.

@@ -1,7 +1,8 @@
 // Ranks items whose scores are only known to lie between two bounds.
 //
-// A higher score ranks higher, and rank 1 is the top. Of two equal scores, the item that is listed
-// first ranks higher, so no two items ever share a rank.
+// A higher score ranks higher, unless `rank` is told that the lowest wins, and rank 1 is the top.
+// Either way, of two equal scores, the item that is listed first ranks higher, so no two items ever
+// share a rank.
 
 pub module
 
@@ -18,6 +19,9 @@ import ./proofs/costs {
 // Something to rank, whose final score will be from low to high, both included. The id is only a
 // label, which is copied to the item's Standing.
 pub data Item<Id, Score> { id: Id, low: Score, high: Score }
+
+// Which score finishes ahead: `:highest`, as with votes, or `:lowest`, as with lap times.
+pub type Winner = marks.Winner
 
 // Whether an item makes the top places: whatever happens, never, or depending on the final scores.
 pub type Verdict = certainly_in | certainly_out | undecided
@@ -58,9 +62,12 @@ pub type Ranking<Id> {
 Ranking is Equal
 
 // Works out the best and the worst rank of each item, and whether it makes the top `places`. It
-// takes O(n log n) time.
-pub fn rank<Id: Copy, Score: Ordered + Copy>(items: [Item<Id, Score>], places: Size) -> Ranking<Id>
-    fails InvalidBounds {
+// takes O(n log n) time. Whichever score wins, an item's low bound is its smaller one.
+pub fn rank<Id: Copy, Score: Ordered + Copy>(
+  items: [Item<Id, Score>],
+  places: Size,
+  winner: Winner = :highest,
+) -> Ranking<Id> fails InvalidBounds {
   claim fails == not bounds_are_valid(items)
 
   // A failure names the first item that's at fault.
@@ -87,7 +94,7 @@ pub fn rank<Id: Copy, Score: Ordered + Copy>(items: [Item<Id, Score>], places: S
     every scores: List<Score> {
       if is_outcome(items, scores) {
         every index, standing in result.standings {
-          standing.best <= rank_of(scores, index) <= standing.worst
+          standing.best <= rank_for(scores, index, winner) <= standing.worst
         }
       }
     }
@@ -96,10 +103,10 @@ pub fn rank<Id: Copy, Score: Ordered + Copy>(items: [Item<Id, Score>], places: S
   // Both ends of each range are reached, by scores that are within the bounds.
   claim if succeeds {
     every index, standing in result.standings {
-      is_outcome(items, best_case(items, index))
-        and standing.best == rank_of(best_case(items, index), index)
-        and is_outcome(items, worst_case(items, index))
-        and standing.worst == rank_of(worst_case(items, index), index)
+      is_outcome(items, best_case_for(items, index, winner))
+        and standing.best == rank_for(best_case_for(items, index, winner), index, winner)
+        and is_outcome(items, worst_case_for(items, index, winner))
+        and standing.worst == rank_for(worst_case_for(items, index, winner), index, winner)
     }
   }
 
@@ -108,36 +115,36 @@ pub fn rank<Id: Copy, Score: Ordered + Copy>(items: [Item<Id, Score>], places: S
     every index, standing in result.standings {
       match standing.verdict {
         :certainly_in => every scores: List<Score> {
-          if is_outcome(items, scores) { rank_of(scores, index) <= places }
+          if is_outcome(items, scores) { rank_for(scores, index, winner) <= places }
         }
         :certainly_out => every scores: List<Score> {
-          if is_outcome(items, scores) { rank_of(scores, index) > places }
+          if is_outcome(items, scores) { rank_for(scores, index, winner) > places }
         }
-        :undecided => rank_of(best_case(items, index), index)
+        :undecided => rank_for(best_case_for(items, index, winner), index, winner)
           <= places
-          < rank_of(worst_case(items, index), index)
+          < rank_for(worst_case_for(items, index, winner), index, winner)
       }
     }
   }
 
   // From this, proved.stet shows that the advice is in order.
   claim if succeeds {
-    are_tie_breaks(result.tie_breaks, items, result.standings, places)
+    are_tie_breaks(result.tie_breaks, items, result.standings, places, winner)
   }
 
   if items.find_where(item => not item.has_valid_bounds()) is some(index) {
     fail InvalidBounds { index }
   }
 
-  ranking = ranking_of(items, rank_ranges(items), places)
+  ranking = ranking_of(items, rank_ranges(items, winner), places, winner)
   prove every scores: List<Score> {
     if is_outcome(items, scores) {
       every index, standing in ranking.standings {
-        standing.best <= rank_of(scores, index) <= standing.worst
+        standing.best <= rank_for(scores, index, winner) <= standing.worst
       }
     }
   } by {
-    cases_are_extremes(items, scores)
+    cases_are_extremes(items, scores, winner)
   }
 
   ranking
@@ -204,7 +211,8 @@ pub fn Ranking.tiers<Id: Copy>(self) -> List<List<Standing<Id>>> {
 
 // The undecided items that aren't exact yet, starting with the one that's most worth measuring.
 // Those furthest from a verdict come first. Among equals, first come those at least as near to out
-// as to in, by highest high bound, and then the rest, by lowest low bound. If those bounds are
+// as to in, by highest high bound, and then the rest, by lowest low bound. If the lowest score
+// wins, the former go by lowest low bound, and the rest by highest high bound. If those bounds are
 // equal, the item listed first comes first.
 pub fn Ranking.worth_measuring<Id: Copy>(self) -> List<Standing<Id>> {
   claim is_permutation(
@@ -245,6 +253,7 @@ fn ranking_of<Id: Copy, Score: Ordered + Copy>(
   items: [Item<Id, Score>],
   ranges: [(Size, Size)],
   places: Size,
+  winner: Winner,
 ) -> Ranking<Id> {
   require ranges.size == items.size
 
@@ -255,7 +264,7 @@ fn ranking_of<Id: Copy, Score: Ordered + Copy>(
     Standing { id: item.id, index, best, worst, verdict, is_exact: item.low == item.high }
   })
 
-  tie_breaks = tie_breaks_of(items, standings, places)
+  tie_breaks = tie_breaks_of(items, standings, places, winner)
   Ranking { places, standings, tie_breaks }
 }
 
@@ -269,35 +278,50 @@ fn Item.has_valid_bounds<Id, Score: Ordered>(self) -> Bool {
   @low <= @high and @low == @low and @high == @high
 }
 
-// Each item's best and worst rank. An item does best at its high bound with its rivals at their low
-// ones, and worst the other way round.
-fn rank_ranges<Id, Score: Ordered + Copy>(items: [Item<Id, Score>]) -> List<(Size, Size)> {
+// Each item's best and worst rank. An item does best at its best bound with its rivals at their
+// worst ones, and worst the other way round.
+fn rank_ranges<Id, Score: Ordered + Copy>(
+  items: [Item<Id, Score>],
+  winner: Winner,
+) -> List<(Size, Size)> {
   claim result.size == items.size
   claim if bounds_are_valid(items) {
     every index, (best, worst) in result {
-      best == rank_of(best_case(items, index), index)
-        and worst == rank_of(worst_case(items, index), index)
+      best == rank_for(best_case_for(items, index, winner), index, winner)
+        and worst == rank_for(worst_case_for(items, index, winner), index, winner)
     }
   }
 
-  lows = low_marks(items)
-  highs = high_marks(items)
-  sorted_lows = SortedMarks.of(lows)
-  sorted_highs = SortedMarks.of(highs)
+  (bests, worsts) = match winner {
+    :highest => (high_marks(items), low_marks(items))
+    :lowest => (low_marks(items), high_marks(items))
+  }
+
+  sorted_worsts = SortedMarks.of(worsts, winner)
+  sorted_bests = SortedMarks.of(bests, winner)
 
   var ranges = List<(Size, Size)>()
   for index in 0..items.size {
-    best = 1 + sorted_lows.count_ahead_of(highs[index])
+    best = 1 + sorted_worsts.count_ahead_of(bests[index])
 
-    // An item's own high bound is among the highs, but it isn't its own rival.
-    worst = 1 + sorted_highs.count_ahead_of(lows[index]) - Int(is_ahead(highs[index], lows[index]))
-    proof counting_gives_rank(best_case(items, index), lows, sorted_lows.marks, index, highs[index])
+    // An item's own best bound is among the bests, but it isn't its own rival.
+    itself = Int(is_ahead(bests[index], worsts[index], winner))
+    worst = 1 + sorted_bests.count_ahead_of(worsts[index]) - itself
     proof counting_gives_rank(
-      worst_case(items, index),
-      highs,
-      sorted_highs.marks,
+      best_case_for(items, index, winner),
+      worsts,
+      sorted_worsts.marks,
       index,
-      lows[index],
+      bests[index],
+      winner,
+    )
+    proof counting_gives_rank(
+      worst_case_for(items, index, winner),
+      bests,
+      sorted_bests.marks,
+      index,
+      worsts[index],
+      winner,
     )
     ranges.push((best, worst))
   }

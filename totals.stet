@@ -61,13 +61,19 @@ pub fn rank_with_total<Id: Copy>(items: [Item<Id, Int>], places: Size, total: In
 
   // From this, proved_totals.stet shows that the advice is in order.
   claim if succeeds {
-    are_tie_breaks(result.tie_breaks, within_reach(items, total), result.standings, places)
+    are_tie_breaks(
+      result.tie_breaks,
+      within_reach(items, total),
+      result.standings,
+      places,
+      :highest,
+    )
   }
 
   pool = checked_pool(items, total)
   reachable = items.map(item => Item { ..item, high: reach(item, pool) })
   prove identical(reachable, within_reach(items, total))
-  ranking_of(reachable, pooled_ranges(items, pool), places)
+  ranking_of(reachable, pooled_ranges(items, pool), places, :highest)
 }
 
 // The least that this item's low bound has to rise by, to make it certainly in, if the total and
@@ -178,7 +184,7 @@ fn pooled_ranges<Id>(items: [Item<Id, Int>], pool: Pool) -> List<(Size, Size)> {
 fn sort_lows<Id>(items: [Item<Id, Int>]) -> SortedMarks<Int> {
   claim is_permutation(result.marks, low_marks(items)) and are_sorted_lows_of(result, items)
 
-  lows = SortedMarks.of(low_marks(items))
+  lows = SortedMarks.of(low_marks(items), :highest)
   proof each_is_there_once(lows.marks, low_marks(items))
   lows
 }

@@ -67,7 +67,7 @@ fn worst_ranks<Id>(items: [Item<Id, Int>], lows: SortedMarks<Int>, pool: Pool) -
     every index, worst in result { is_worst_rank(items, total, index, worst) }
   }
 
-  highs = SortedMarks.of(high_marks(items)).marks
+  highs = SortedMarks.of(high_marks(items), :highest).marks
   var chase = Chase.new(low_marks(items), pool)
   var ranks = List.filled(items.size, Size(0)), admitted = 0
   spec by_index = chase.lifted.lows

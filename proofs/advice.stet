@@ -18,11 +18,12 @@ spec fn are_tie_breaks<Id, Score: Ordered>(
   items: [Item<Id, Score>],
   standings: [Standing<Id>],
   places: Int,
+  winner: Winner,
 ) -> Bool {
   every i, a in standings {
     every j, b in standings {
       if i != j and a.is_worth_measuring() and b.is_worth_measuring() and turns[i] <= turns[j] {
-        wins_tie(items, a, b, places)
+        wins_tie(items, a, b, places, winner)
       }
     }
   }
@@ -40,6 +41,7 @@ spec fn are_marks_of<Id, Score: Ordered>(
   items: [Item<Id, Score>],
   standings: [Standing<Id>],
   places: Int,
+  winner: Winner,
   lean_out: Bool,
 ) -> Bool {
   require standings.size <= items.size
@@ -50,7 +52,11 @@ spec fn are_marks_of<Id, Score: Ordered>(
         and leans_out(standings[mark.index], places) == lean_out
         and identical(
           mark.score,
-          if lean_out { items[mark.index].high } else { items[mark.index].low },
+          if lean_out {
+            best_score(items[mark.index], winner)
+          } else {
+            worst_score(items[mark.index], winner)
+          },
         )
     })
     and every index, standing in standings {

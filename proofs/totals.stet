@@ -16,7 +16,7 @@ proof fn reach_is_best<Id>(
   claim is_best_rank(items, total, own.index, 1 + sorted.count(mark => is_ahead(mark, own)))
 
   ending = items.map(item => item.low).with_item_at(own.index, own.score)
-  counting_gives_rank(ending, lows, sorted, own.index, own)
+  counting_gives_rank(ending, lows, sorted, own.index, own, :highest)
   prove is_ending(items, total, ending)
   prove every scores: List<Int> {
     if is_ending(items, total, scores) { rank_of(scores, own.index) >= rank_of(ending, own.index) }

@@ -9,7 +9,8 @@ spec fn are_lows_of<Id>(lows: [Mark<Int>], items: [Item<Id, Int>]) -> Bool {
 }
 
 spec fn are_sorted_lows_of<Id>(lows: SortedMarks<Int>, items: [Item<Id, Int>]) -> Bool {
-  lows.are_in_order()
+  lows.winner == :highest
+    and lows.are_in_order()
     and (every mark in lows.marks {
       0 <= mark.index < items.size and mark.score == items[mark.index].low
     })
