@@ -1,7 +1,7 @@
 // Compares the package with a model that plays out every way the scores could end.
 
 import random
-import rankbounds { Item, Ranking, Verdict, rank }
+import rankbounds { Item, Ranking, Verdict, Winner, rank }
 
 // With so few scores, most contests have ties.
 pub type Score = Int where 0 <= it <= 4
@@ -26,9 +26,14 @@ pub fn combinations<T: Copy + Owned>(options: [List<T>]) -> List<List<T>> {
   lists
 }
 
+// The less that a score lags, the further ahead it finishes.
+fn lag(score: Int, winner: Winner) -> Int {
+  if winner == :lowest { score } else { -score }
+}
+
 // The sort is stable, so tied items stay in the order that they were listed.
-pub fn ranks_of(scores: [Int]) -> List<Int> {
-  order = List.filled_by(scores.size, index => index).sorted_by(index => -scores[index])
+pub fn ranks_of(scores: [Int], winner: Winner = :highest) -> List<Int> {
+  order = List.filled_by(scores.size, index => index).sorted_by(index => lag(scores[index], winner))
   var ranks = List.filled(scores.size, 0)
   for at, index in order { ranks[index] = at + 1 }
   ranks
@@ -39,8 +44,8 @@ pub fn possible_scores(item: Item<Int, Int>) -> List<Int> {
 }
 
 // The items' ranks, for each way that the contest could end.
-fn endings(items: Contest) -> List<List<Int>> {
-  combinations(items.map(possible_scores)).map(ranks_of)
+fn endings(items: Contest, winner: Winner) -> List<List<Int>> {
+  combinations(items.map(possible_scores)).map(scores => ranks_of(scores, winner))
 }
 
 pub fn check_ranges(items: Contest, ranking: Ranking<Int>, all_ranks: [List<Int>]) {
@@ -94,7 +99,12 @@ fn expect_tiers(ranking: Ranking<Int>, expected: [List<Int>]) {
 }
 
 // To get a verdict, a range has to lose all its ranks on one side of the cut-off.
-pub fn check_advice(items: Contest, ranking: Ranking<Int>, places: Size) {
+pub fn check_advice(
+  items: Contest,
+  ranking: Ranking<Int>,
+  places: Size,
+  winner: Winner = :highest,
+) {
   var expected = List<(Int, (Int, Int), Int)>()
   for id, standing in ranking.standings {
     var inside = 0, outside = 0
@@ -103,7 +113,11 @@ pub fn check_advice(items: Contest, ranking: Ranking<Int>, places: Size) {
     }
 
     if inside > 0 and outside > 0 and items[id].low < items[id].high {
-      tie_break = if inside <= outside { (0, -items[id].high) } else { (1, items[id].low) }
+      tie_break = match winner {
+        :highest => if inside <= outside { (0, -items[id].high) } else { (1, items[id].low) }
+        :lowest => if inside <= outside { (0, items[id].low) } else { (1, -items[id].high) }
+      }
+
       expected.push((-min(inside, outside), tie_break, id))
     }
   }
@@ -112,8 +126,8 @@ pub fn check_advice(items: Contest, ranking: Ranking<Int>, places: Size) {
     == expected.sorted().map(((_, _, id)) => id)
 }
 
-fn check_measuring(items: Contest, places: Size) {
-  ranking = rank(items, places)
+fn check_measuring(items: Contest, places: Size, winner: Winner) {
+  ranking = rank(items, places, winner)
   advised = ranking.worth_measuring().map(standing => standing.id)
   undecided = ranking.with_verdict(:undecided).map(standing => standing.id)
   expect advised.sorted() == undecided.filter(id => items[id].low < items[id].high)
@@ -121,11 +135,11 @@ fn check_measuring(items: Contest, places: Size) {
 
   // Measuring the advised items settles every verdict, and measuring the rest changes none.
   for measured in measurements(items, id => advised.has(id)) {
-    expect rank(measured, places).is_decided()
+    expect rank(measured, places, winner).is_decided()
   }
 
   for measured in measurements(items, id => not advised.has(id)) {
-    expect rank(measured, places).standings.map(it => it.verdict)
+    expect rank(measured, places, winner).standings.map(it => it.verdict)
       == ranking.standings.map(it => it.verdict)
   }
 }
@@ -141,24 +155,29 @@ pub fn measurements(items: Contest, is_chosen: fn(Int) -> Bool) -> List<Contest>
   }))
 }
 
-fn check_contest(items: Contest) {
-  all_ranks = endings(items)
-  check_ranges(items, rank(items, 1), all_ranks)
-  check_tiers(items, rank(items, 1), all_ranks)
+fn check_contest(items: Contest, winner: Winner) {
+  all_ranks = endings(items, winner)
+  check_ranges(items, rank(items, 1, winner), all_ranks)
+  check_tiers(items, rank(items, 1, winner), all_ranks)
   for places in 0..=items.size + 1 {
-    ranking = rank(items, places)
+    ranking = rank(items, places, winner)
     check_verdicts(items, ranking, places, all_ranks)
-    check_advice(items, ranking, places)
-    check_measuring(items, places)
+    check_advice(items, ranking, places, winner)
+    check_measuring(items, places, winner)
   }
 }
 
 test "every contest of up to four items and three scores agrees with the model" {
   bounds: List<(Score, Score)> = [(0, 0), (0, 1), (0, 2), (1, 1), (1, 2), (2, 2)]
-  for pairs in combinations(List.filled(each(0..=4), bounds)) { check_contest(contest_of(pairs)) }
+  winner = each(Winner.all)
+  for pairs in combinations(List.filled(each(0..=4), bounds)) {
+    check_contest(contest_of(pairs), winner)
+  }
 }
 
-test "a generated contest agrees with the model" (pairs: Pairs) { check_contest(contest_of(pairs)) }
+test "a generated contest agrees with the model" (pairs: Pairs) {
+  for winner in Winner.all { check_contest(contest_of(pairs), winner) }
+}
 
 // Up to 100 items, which is too many to play out. The seed also chooses how often they tie, and how
 // far they overlap.
@@ -175,42 +194,71 @@ test "a large contest's advice is in order" (seed: u64) {
   var rng = random.new(seed)
   items = large_contest(edit rng)
   places = rng.below(items.size + 1)
-  check_advice(items, rank(items, places), places)
+  for winner in Winner.all {
+    check_advice(items, rank(items, places, winner), places, winner)
+  }
 }
 
 test "measuring the advised items decides a large contest" (seed: u64) {
+  winner = each(Winner.all)
   var rng = random.new(seed)
   var items = large_contest(edit rng)
   places = rng.below(items.size + 1)
-  for standing in rank(items, places).worth_measuring() {
+  for standing in rank(items, places, winner).worth_measuring() {
     edit item = items[standing.index]
     item.low += rng.below(item.high - item.low + 1)
     item.high = item.low
   }
 
-  ranking = rank(items, places)
+  ranking = rank(items, places, winner)
   expect ranking.is_decided()
   expect ranking.with_verdict(:certainly_in).size == places
 }
 
 // Whether one item beats another, even if it does its worst and the other does its best.
-fn always_beats(a: Item<Int, Int>, b: Item<Int, Int>) -> Bool { (a.low, -a.id) > (b.high, -b.id) }
+fn always_beats(a: Item<Int, Int>, b: Item<Int, Int>, winner: Winner) -> Bool {
+  match winner {
+    :highest => (a.low, -a.id) > (b.high, -b.id)
+    :lowest => (a.high, a.id) < (b.low, b.id)
+  }
+}
 
 test "a large contest's tiers end wherever all those above always beat all those below" (
   seed: u64,
 ) {
   var rng = random.new(seed)
   items = large_contest(edit rng)
-  order = items.sorted_by(item => -item.low)
+  winner = each(Winner.all)
+  order = items.sorted_by(item => lag(item.low, winner))
   var expected = List<List<Int>>(), start = 0
   for end in 1..=order.size {
-    if order[..end].all(above => order[end..].all(below => always_beats(above, below))) {
+    if order[..end].all(above => order[end..].all(below => always_beats(above, below, winner))) {
       expected.push(order[start..end].map(item => item.id).sorted())
       start = end
     }
   }
 
-  expect_tiers(rank(items, 1), expected)
+  expect_tiers(rank(items, 1, winner), expected)
+}
+
+test "letting the lowest win gives what negating the bounds does, even with ties" (seed: u64) {
+  var rng = random.new(seed)
+  items = large_contest(edit rng)
+  places = rng.below(items.size + 1)
+  negated = items.map(item => Item { ..item, low: -item.high, high: -item.low })
+  expect rank(items, places, winner: :lowest) == rank(negated, places)
+}
+
+test "ties aside, letting the lowest win turns the table upside down" (seed: u64) {
+  var rng = random.new(seed)
+
+  // Each item's bounds end in its own two digits, so they can't equal another's.
+  items = large_contest(edit rng)
+    .map(item => Item { ..item, low: item.low * 100 + item.id, high: item.high * 100 + item.id })
+  (upright, flipped) = (rank(items, 1), rank(items, 1, winner: :lowest))
+  expect flipped.standings.map(it => (Int(it.best), Int(it.worst)))
+    == upright.standings.map(it => (items.size + 1 - it.worst, items.size + 1 - it.best))
+  expect_tiers(flipped, upright.tiers().reversed().map(tier => tier.map(it => it.id).sorted()))
 }
 
 type Narrowing = raise_low(u8) | lower_high(u8)
@@ -220,15 +268,16 @@ test "narrowing bounds never takes back a verdict" (
   places: Score,
   steps: List<Narrowing>,
 ) {
+  winner = each(Winner.all)
   var items = contest_of(pairs)
   if items.is_empty() { return }
   for step in steps {
-    before = rank(items, places).standings
+    before = rank(items, places, winner).standings
     (:raise_low(pick) | :lower_high(pick)) = step
     edit item = items[Int(pick) % items.size]
     if item.low == item.high { continue }
     if step is :raise_low(_) { item.low += 1 } else { item.high -= 1 }
-    for index, after in rank(items, places).standings {
+    for index, after in rank(items, places, winner).standings {
       expect before[index].best <= after.best and after.worst <= before[index].worst
       expect before[index].verdict == :undecided or after.verdict == before[index].verdict
     }
@@ -238,8 +287,11 @@ test "narrowing bounds never takes back a verdict" (
 // The five values have to rise, as the model's five scores do.
 fn check_score_type<Other: Ordered + Copy + Owned>(items: Contest, places: Size, values: [Other]) {
   others = items.map(item => Item { id: item.id, low: values[item.low], high: values[item.high] })
-  expect rank(others, places).standings == rank(items, places).standings
-  expect rank(others, places).worth_measuring() == rank(items, places).worth_measuring()
+  for winner in Winner.all {
+    (ranking, with_ints) = (rank(others, places, winner), rank(items, places, winner))
+    expect ranking.standings == with_ints.standings
+    expect ranking.worth_measuring() == with_ints.worth_measuring()
+  }
 }
 
 type Points = Decimal(2)
