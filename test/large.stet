@@ -1,7 +1,7 @@
 // Ranks a million items in four shapes. It checks the order of the advice, and a sample of the
-// ranges by plain counting.
+// ranges by plain counting. Then it negates the bounds, and checks that the lowest winning agrees.
 import random
-import rankbounds { Item, Standing, rank }
+import rankbounds { Item, Ranking, Standing, rank }
 
 const count = 1_000_000
 const places = 1000
@@ -52,6 +52,19 @@ fn check(shape: Str, items: [Item<Int, Int>]) {
     standing = ranking.standings[index]
     if (standing.best, standing.worst) != (best, worst) { panic("{shape}: item {index} is wrong") }
   }
+
+  check_lowest(shape, items.map(item => Item { ..item, low: -item.high, high: -item.low }), ranking)
+}
+
+fn check_lowest(shape: Str, items: [Item<Int, Int>], expected: Ranking<Int>) {
+  start = Clock.monotonic()
+  ranking = rank(items, places, winner: :lowest)
+  tiers = ranking.tiers()
+  advised = ranking.worth_measuring()
+  took = Clock.monotonic() - start
+  Console.print("{shape}, lowest wins: {tiers.size} tiers and {advised.size} to measure, in {took}")
+
+  if ranking != expected { panic("{shape}: the ranking differs when the lowest wins") }
 }
 
 fn main() {
