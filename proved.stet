@@ -3,9 +3,10 @@
 part proved_totals, proofs/places, proofs/tiers
 
 import ./rankbounds {
-  Item, Ranking, Standing, best_case, bounds_are_valid, counts_are_valid, is_advised_before,
-  is_always_in, is_best_rank, is_ending, is_outcome, is_unbroken, is_worst_rank, pool_of, rank,
-  rank_of, rank_with_total, reach_of, votes_to_clinch, with_votes, within_reach, worst_case,
+  Item, Ranking, Standing, Winner, best_case_for, bounds_are_valid, counts_are_valid,
+  is_advised_before, is_advised_before_for, is_always_in, is_best_rank, is_ending, is_outcome,
+  is_unbroken, is_worst_rank, pool_of, rank, rank_for, rank_of, rank_with_total, reach_of,
+  votes_to_clinch, with_votes, within_reach, worst_case_for,
 }
 
 // Whether these are the same items, each with valid bounds that lie within those it had before.
@@ -33,14 +34,16 @@ fn rank_twice<Score: Ordered + Copy>(
   before: [Item<Text, Score>],
   after: [Item<Text, Score>],
   places: Size,
+  winner: Winner,
 ) -> (Ranking<Text>, Ranking<Text>) {
   claim if is_narrowing(before, after) { succeeds and only_sharpened(result.0, result.1) }
 
-  first = rank(before, places)
-  second = rank(after, places)
+  first = rank(before, places, winner)
+  second = rank(after, places, winner)
   prove if is_narrowing(before, after) {
     every index in 0..after.size {
-      is_outcome(before, best_case(after, index)) and is_outcome(before, worst_case(after, index))
+      is_outcome(before, best_case_for(after, index, winner))
+        and is_outcome(before, worst_case_for(after, index, winner))
     }
   }
 
@@ -53,29 +56,43 @@ spec fn lists(standings: [Standing<Text>], index: Int) -> Bool {
 }
 
 // Whether some scores within the bounds put this item in the top places.
-spec fn can_make_it<Score: Ordered>(items: [Item<Text, Score>], places: Int, index: Int) -> Bool {
+spec fn can_make_it<Score: Ordered>(
+  items: [Item<Text, Score>],
+  places: Int,
+  index: Int,
+  winner: Winner,
+) -> Bool {
   require 0 <= index < items.size
 
   any scores: List<Score> {
-    is_outcome(items, scores) and rank_of(scores, index) <= places
+    is_outcome(items, scores) and rank_for(scores, index, winner) <= places
   }
 }
 
 // Whether some scores within the bounds leave this item out of the top places.
-spec fn can_miss_it<Score: Ordered>(items: [Item<Text, Score>], places: Int, index: Int) -> Bool {
+spec fn can_miss_it<Score: Ordered>(
+  items: [Item<Text, Score>],
+  places: Int,
+  index: Int,
+  winner: Winner,
+) -> Bool {
   require 0 <= index < items.size
 
   any scores: List<Score> {
-    is_outcome(items, scores) and rank_of(scores, index) > places
+    is_outcome(items, scores) and rank_for(scores, index, winner) > places
   }
 }
 
 // What a caller reads by `with_verdict` and `is_decided` is just what can happen to the items.
-fn read_verdicts<Score: Ordered + Copy>(items: [Item<Text, Score>], places: Size) -> Ranking<Text> {
+fn read_verdicts<Score: Ordered + Copy>(
+  items: [Item<Text, Score>],
+  places: Size,
+  winner: Winner,
+) -> Ranking<Text> {
   claim if succeeds {
     every index in 0..items.size {
-      spec can_make = can_make_it(items, places, index)
-      spec can_miss = can_miss_it(items, places, index)
+      spec can_make = can_make_it(items, places, index, winner)
+      spec can_miss = can_miss_it(items, places, index, winner)
       lists(result.with_verdict(:certainly_in), index) == (not can_miss)
         and lists(result.with_verdict(:certainly_out), index) == (not can_make)
         and lists(result.with_verdict(:undecided), index) == (can_make and can_miss)
@@ -84,7 +101,7 @@ fn read_verdicts<Score: Ordered + Copy>(items: [Item<Text, Score>], places: Size
 
   claim if succeeds {
     result.is_decided() == every index in 0..items.size {
-      not (can_make_it(items, places, index) and can_miss_it(items, places, index))
+      not (can_make_it(items, places, index, winner) and can_miss_it(items, places, index, winner))
     }
   }
 
@@ -94,10 +111,10 @@ fn read_verdicts<Score: Ordered + Copy>(items: [Item<Text, Score>], places: Size
     result.with_verdict(:certainly_in).size == min(places, items.size)
   }
 
-  ranking = rank(items, places)
+  ranking = rank(items, places, winner)
   spec lows = items.map(item => item.low)
   prove is_outcome(items, lows)
-  proof count_certainly_in(ranking.standings, lows, places)
+  proof count_certainly_in(ranking.standings, lows, places, winner)
   ranking
 }
 
@@ -105,16 +122,17 @@ fn read_verdicts<Score: Ordered + Copy>(items: [Item<Text, Score>], places: Size
 fn read_advice<Score: Ordered + Copy>(
   items: [Item<Text, Score>],
   places: Size,
+  winner: Winner,
 ) -> List<Standing<Text>> {
   claim if bounds_are_valid(items) {
     succeeds and every later in 0..result.size {
       every earlier in 0..later {
-        is_advised_before(items, result[earlier], result[later], places)
+        is_advised_before_for(items, result[earlier], result[later], places, winner)
       }
     }
   }
 
-  rank(items, places).worth_measuring()
+  rank(items, places, winner).worth_measuring()
 }
 
 // Whether each of these standings' items has equal bounds.
@@ -130,13 +148,14 @@ fn measure_the_advised<Score: Ordered + Copy>(
   before: [Item<Text, Score>],
   after: [Item<Text, Score>],
   places: Size,
+  winner: Winner,
 ) -> (List<Standing<Text>>, Ranking<Text>) {
   claim if is_narrowing(before, after) {
     succeeds and if are_measured(result.0, after) { result.1.is_decided() }
   }
 
-  first = rank(before, places)
-  second = rank(after, places)
+  first = rank(before, places, winner)
+  second = rank(after, places, winner)
   advised = first.worth_measuring()
   prove if is_narrowing(before, after) and are_measured(advised, after) {
     every standing in second.standings { standing.verdict != :undecided }
@@ -150,17 +169,17 @@ fn measure_the_advised<Score: Ordered + Copy>(
     }
 
     prove every index, standing in second.standings { standing.verdict != :undecided } by {
-      best = best_case(after, index)
-      worst = worst_case(after, index)
+      best = best_case_for(after, index, winner)
+      worst = worst_case_for(after, index, winner)
       prove is_outcome(before, best) and is_outcome(before, worst)
 
       // The only scores that can still vary are those of items whose verdict was already certain.
       prove every other in 0..after.size {
         best[other] == worst[other]
-          or (rank_of(best, other) <= places) == (rank_of(worst, other) <= places)
+          or (rank_for(best, other, winner) <= places) == (rank_for(worst, other, winner) <= places)
       }
 
-      dropping_out_takes_a_change(best, worst, places, index)
+      dropping_out_takes_a_change(best, worst, places, index, winner)
     }
   }
 
@@ -183,6 +202,7 @@ fn measure_the_others<Score: Ordered + Copy>(
   before: [Item<Text, Score>],
   after: [Item<Text, Score>],
   places: Size,
+  winner: Winner,
 ) -> (Ranking<Text>, List<Standing<Text>>, Ranking<Text>) {
   claim if is_narrowing(before, after) {
     succeeds
@@ -191,8 +211,8 @@ fn measure_the_others<Score: Ordered + Copy>(
       }
   }
 
-  first = rank(before, places)
-  second = rank(after, places)
+  first = rank(before, places, winner)
+  second = rank(after, places, winner)
   advised = first.worth_measuring()
   prove if is_narrowing(before, after) and are_left_alone(advised, before, after) {
     every index, was in first.standings { second.standings[index].verdict == was.verdict }
@@ -210,32 +230,35 @@ fn measure_the_others<Score: Ordered + Copy>(
     prove every index, was in first.standings {
       second.standings[index].verdict == was.verdict
     } by {
-      prove is_outcome(before, best_case(after, index))
-        and is_outcome(before, worst_case(after, index))
+      prove is_outcome(before, best_case_for(after, index, winner))
+        and is_outcome(before, worst_case_for(after, index, winner))
       if was.verdict == :undecided {
         prove every other in 0..after.size {
-          best_case(before, index)[other] == best_case(after, index)[other]
-            or (rank_of(best_case(before, index), other) <= places)
-              == (rank_of(best_case(after, index), other) <= places)
+          best_case_for(before, index, winner)[other] == best_case_for(after, index, winner)[other]
+            or (rank_for(best_case_for(before, index, winner), other, winner) <= places)
+              == (rank_for(best_case_for(after, index, winner), other, winner) <= places)
         }
 
         prove every other in 0..after.size {
-          worst_case(before, index)[other] == worst_case(after, index)[other]
-            or (rank_of(worst_case(before, index), other) <= places)
-              == (rank_of(worst_case(after, index), other) <= places)
+          worst_case_for(before, index, winner)[other]
+              == worst_case_for(after, index, winner)[other]
+            or (rank_for(worst_case_for(before, index, winner), other, winner) <= places)
+              == (rank_for(worst_case_for(after, index, winner), other, winner) <= places)
         }
 
         dropping_out_takes_a_change(
-          best_case(before, index),
-          best_case(after, index),
+          best_case_for(before, index, winner),
+          best_case_for(after, index, winner),
           places,
           index,
+          winner,
         )
         dropping_out_takes_a_change(
-          worst_case(after, index),
-          worst_case(before, index),
+          worst_case_for(after, index, winner),
+          worst_case_for(before, index, winner),
           places,
           index,
+          winner,
         )
       }
     }
@@ -245,9 +268,14 @@ fn measure_the_others<Score: Ordered + Copy>(
 }
 
 // Whether the item at index a finishes ahead of that at b, for any scores within the bounds.
-spec fn is_always_ahead<Score: Ordered>(items: [Item<Text, Score>], a: Int, b: Int) -> Bool {
+spec fn is_always_ahead<Score: Ordered>(
+  items: [Item<Text, Score>],
+  a: Int,
+  b: Int,
+  winner: Winner,
+) -> Bool {
   0 <= a < items.size and 0 <= b < items.size and every scores: List<Score> {
-    if is_outcome(items, scores) { rank_of(scores, a) < rank_of(scores, b) }
+    if is_outcome(items, scores) { rank_for(scores, a, winner) < rank_for(scores, b, winner) }
   }
 }
 
@@ -257,13 +285,14 @@ spec fn is_split<Score: Ordered>(
   items: [Item<Text, Score>],
   tier: [Standing<Text>],
   upper: [Int],
+  winner: Winner,
 ) -> Bool {
   (any member in tier { upper.has(member.index) })
     and (any member in tier { not upper.has(member.index) })
     and every a in tier {
       every b in tier {
         if upper.has(a.index) and not upper.has(b.index) {
-          is_always_ahead(items, a.index, b.index)
+          is_always_ahead(items, a.index, b.index, winner)
         }
       }
     }
@@ -272,13 +301,14 @@ spec fn is_split<Score: Ordered>(
 fn split_into_tiers<Score: Ordered + Copy>(
   items: [Item<Text, Score>],
   places: Size,
+  winner: Winner,
 ) -> List<List<Standing<Text>>> {
   // Each item finishes ahead of all those in later tiers, whatever the scores turn out to be.
   claim if succeeds {
     every later in 0..result.size {
       every earlier in 0..later {
         every above in result[earlier] {
-          every below in result[later] { is_always_ahead(items, above.index, below.index) }
+          every below in result[later] { is_always_ahead(items, above.index, below.index, winner) }
         }
       }
     }
@@ -287,47 +317,57 @@ fn split_into_tiers<Score: Ordered + Copy>(
   // No tier could be split in two, however its items were shared out.
   claim if succeeds {
     every tier in result {
-      every upper: List<Int> { not is_split(items, tier, upper) }
+      every upper: List<Int> { not is_split(items, tier, upper, winner) }
     }
   }
 
-  ranking = rank(items, places)
+  ranking = rank(items, places, winner)
   tiers = ranking.tiers()
   proof tiers_hold_the_standings(tiers, ranking.standings)
   prove every later in 0..tiers.size {
     every earlier in 0..later {
       every above in tiers[earlier] {
-        every below in tiers[later] { is_always_ahead(items, above.index, below.index) }
+        every below in tiers[later] { is_always_ahead(items, above.index, below.index, winner) }
       }
     }
   }
 
   // Every other item is in an earlier tier or a later one, so none can come between a tier's items.
-  prove every tier in tiers { stands_apart(items, tier) }
+  prove every tier in tiers { stands_apart(items, tier, winner) }
   prove every tier in tiers {
-    every upper: List<Int> { not is_split(items, tier, upper) }
+    every upper: List<Int> { not is_split(items, tier, upper, winner) }
   } by {
-    unbroken_tier_has_no_split(items, tier, upper)
+    unbroken_tier_has_no_split(items, tier, upper, winner)
   }
 
   tiers
 }
 
 // Generic code is only proved for the types that it's used with, so this uses it with Int and F64.
-pub fn use_with_ints(before: [Item<Text, Int>], after: [Item<Text, Int>], places: Size) {
-  _ = rank_twice(before, after, places)
-  _ = read_verdicts(before, places)
-  _ = read_advice(before, places)
-  _ = measure_the_advised(before, after, places)
-  _ = measure_the_others(before, after, places)
-  _ = split_into_tiers(before, places)
+pub fn use_with_ints(
+  before: [Item<Text, Int>],
+  after: [Item<Text, Int>],
+  places: Size,
+  winner: Winner,
+) {
+  _ = rank_twice(before, after, places, winner)
+  _ = read_verdicts(before, places, winner)
+  _ = read_advice(before, places, winner)
+  _ = measure_the_advised(before, after, places, winner)
+  _ = measure_the_others(before, after, places, winner)
+  _ = split_into_tiers(before, places, winner)
 }
 
-pub fn use_with_floats(before: [Item<Text, F64>], after: [Item<Text, F64>], places: Size) {
-  _ = rank_twice(before, after, places)
-  _ = read_verdicts(before, places)
-  _ = read_advice(before, places)
-  _ = measure_the_advised(before, after, places)
-  _ = measure_the_others(before, after, places)
-  _ = split_into_tiers(before, places)
+pub fn use_with_floats(
+  before: [Item<Text, F64>],
+  after: [Item<Text, F64>],
+  places: Size,
+  winner: Winner,
+) {
+  _ = rank_twice(before, after, places, winner)
+  _ = read_verdicts(before, places, winner)
+  _ = read_advice(before, places, winner)
+  _ = measure_the_advised(before, after, places, winner)
+  _ = measure_the_others(before, after, places, winner)
+  _ = split_into_tiers(before, places, winner)
 }

@@ -197,7 +197,7 @@ proof fn none_can_drop_out(
       }
     }
   } by {
-    dropping_out_takes_a_change(a, b, places, index)
+    dropping_out_takes_a_change(a, b, places, index, :highest)
   }
 }
 

@@ -7,9 +7,9 @@ spec fn are_comparable<Score: Ordered>(scores: [Score]) -> Bool {
   every score in scores { score == score }
 }
 
-// This is `rank_of` with a value for every index, which a closure that's given to a lemma needs.
-spec fn place_of<Score: Ordered>(scores: [Score], index: Int) -> Int {
-  if 0 <= index < scores.size { rank_of(scores, index) } else { 0 }
+// This is `rank_for` with a value for every index, which a closure that's given to a lemma needs.
+spec fn place_of<Score: Ordered>(scores: [Score], index: Int, winner: Winner) -> Int {
+  if 0 <= index < scores.size { rank_for(scores, index, winner) } else { 0 }
 }
 
 // A test that passes all the items that another does, and one more, has a higher count.
@@ -20,26 +20,27 @@ proof fn count_is_higher(xs: [Int], at: Int, fewer: fn(Int) -> Bool, more: fn(In
 }
 
 // The ranks go from 1 to the number of items, and no two items share one.
-proof fn ranks_are_distinct<Score: Ordered>(scores: [Score]) {
+proof fn ranks_are_distinct<Score: Ordered>(scores: [Score], winner: Winner) {
   require are_comparable(scores)
-  claim every index in 0..scores.size { 1 <= rank_of(scores, index) <= scores.size }
+  claim every index in 0..scores.size { 1 <= rank_for(scores, index, winner) <= scores.size }
   claim every a in 0..scores.size {
-    every b in 0..a { rank_of(scores, a) != rank_of(scores, b) }
+    every b in 0..a { rank_for(scores, a, winner) != rank_for(scores, b, winner) }
   }
 }
 
 // There are as many items in the top places as there are places.
-proof fn top_places_are_filled<Score: Ordered>(scores: [Score], places: Int) {
+proof fn top_places_are_filled<Score: Ordered>(scores: [Score], places: Int, winner: Winner) {
   require are_comparable(scores), 0 <= places <= scores.size
-  claim range_list(0, scores.size).count(index => place_of(scores, index) <= places) == places
-  claim range_list(0, scores.size).count(index => place_of(scores, index) > places)
+  claim range_list(0, scores.size).count(index => place_of(scores, index, winner) <= places)
+    == places
+  claim range_list(0, scores.size).count(index => place_of(scores, index, winner) > places)
     == scores.size - places
 
-  ranks_are_distinct(scores)
-  top = range_list(0, scores.size).filter(index => place_of(scores, index) <= places)
-  rest = range_list(0, scores.size).filter(index => place_of(scores, index) > places)
-  pigeonhole_in_range(top, index => place_of(scores, index), 1, places + 1)
-  pigeonhole_in_range(rest, index => place_of(scores, index), places + 1, scores.size + 1)
+  ranks_are_distinct(scores, winner)
+  top = range_list(0, scores.size).filter(index => place_of(scores, index, winner) <= places)
+  rest = range_list(0, scores.size).filter(index => place_of(scores, index, winner) > places)
+  pigeonhole_in_range(top, index => place_of(scores, index, winner), 1, places + 1)
+  pigeonhole_in_range(rest, index => place_of(scores, index, winner), places + 1, scores.size + 1)
 }
 
 // If an item is in the top places in one outcome and not in a second, another has taken its place.
@@ -48,21 +49,25 @@ proof fn someone_takes_its_place<Score: Ordered>(
   second: [Score],
   places: Int,
   index: Int,
+  winner: Winner,
 ) {
   require are_comparable(first), are_comparable(second), second.size == first.size
-  require 0 <= index < first.size, rank_of(first, index) <= places < rank_of(second, index)
-  claim any other in 0..first.size { rank_of(second, other) <= places < rank_of(first, other) }
+  require 0 <= index < first.size,
+    rank_for(first, index, winner) <= places < rank_for(second, index, winner)
+  claim any other in 0..first.size {
+    rank_for(second, other, winner) <= places < rank_for(first, other, winner)
+  }
 
-  top_places_are_filled(first, places)
-  top_places_are_filled(second, places)
+  top_places_are_filled(first, places, winner)
+  top_places_are_filled(second, places, winner)
   if every other in 0..first.size {
-    rank_of(first, other) <= places or rank_of(second, other) > places
+    rank_for(first, other, winner) <= places or rank_for(second, other, winner) > places
   } {
     count_is_higher(
       range_list(0, first.size),
       index,
-      other => place_of(second, other) <= places,
-      other => place_of(first, other) <= places,
+      other => place_of(second, other, winner) <= places,
+      other => place_of(first, other, winner) <= places,
     )
   }
 }
@@ -73,36 +78,47 @@ proof fn dropping_out_takes_a_change<Score: Ordered>(
   second: [Score],
   places: Int,
   index: Int,
+  winner: Winner,
 ) {
   require are_comparable(first), are_comparable(second), second.size == first.size
   require 0 <= index < first.size
-  claim if rank_of(first, index) <= places < rank_of(second, index) {
+  claim if rank_for(first, index, winner) <= places < rank_for(second, index, winner) {
     first[index] != second[index] or any other in 0..first.size {
-      rank_of(second, other) <= places < rank_of(first, other) and first[other] != second[other]
+      rank_for(second, other, winner) <= places < rank_for(first, other, winner)
+        and first[other] != second[other]
     }
   } by {
-    someone_takes_its_place(first, second, places, index)
+    someone_takes_its_place(first, second, places, index, winner)
   }
 }
 
 // If b's rank in a second outcome is as good as a's in a first, some item does as well as a in the
 // first, and as badly as b in the second.
-proof fn someone_spans<Score: Ordered>(first: [Score], second: [Score], a: Int, b: Int) {
+proof fn someone_spans<Score: Ordered>(
+  first: [Score],
+  second: [Score],
+  a: Int,
+  b: Int,
+  winner: Winner,
+) {
   require are_comparable(first), are_comparable(second), second.size == first.size
-  require 0 <= a < first.size, 0 <= b < first.size, rank_of(second, b) <= rank_of(first, a)
+  require 0 <= a < first.size,
+    0 <= b < first.size,
+    rank_for(second, b, winner) <= rank_for(first, a, winner)
   claim any other in 0..first.size {
-    rank_of(first, other) <= rank_of(first, a) and rank_of(second, other) >= rank_of(second, b)
+    rank_for(first, other, winner) <= rank_for(first, a, winner)
+      and rank_for(second, other, winner) >= rank_for(second, b, winner)
   }
 
-  ranks_are_distinct(first)
-  through_a = rank_of(first, a)
-  before_b = rank_of(second, b) - 1
-  top_places_are_filled(first, through_a)
-  top_places_are_filled(second, before_b)
+  ranks_are_distinct(first, winner)
+  through_a = rank_for(first, a, winner)
+  before_b = rank_for(second, b, winner) - 1
+  top_places_are_filled(first, through_a, winner)
+  top_places_are_filled(second, before_b, winner)
   counts_overlap(
     range_list(0, first.size),
-    other => place_of(first, other) <= through_a,
-    other => place_of(second, other) > before_b,
+    other => place_of(first, other, winner) <= through_a,
+    other => place_of(second, other, winner) > before_b,
   )
 }
 
@@ -111,11 +127,12 @@ proof fn count_certainly_in<Score: Ordered>(
   standings: [Standing<Text>],
   scores: [Score],
   places: Int,
+  winner: Winner,
 ) {
   require are_comparable(scores), standings.size == scores.size, places >= 0
   require every index, standing in standings {
     standing.verdict == :undecided
-      or (standing.verdict == :certainly_in) == (rank_of(scores, index) <= places)
+      or (standing.verdict == :certainly_in) == (rank_for(scores, index, winner) <= places)
   }
 
   spec certain = standings.count(it => it.verdict == :certainly_in)
@@ -125,5 +142,5 @@ proof fn count_certainly_in<Score: Ordered>(
   }
 
   filled = min(places, scores.size)
-  top_places_are_filled(scores, filled)
+  top_places_are_filled(scores, filled, winner)
 }

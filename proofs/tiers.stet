@@ -6,18 +6,25 @@ part of proved
 spec fn has_true_range<Score: Ordered>(
   items: [Item<Text, Score>],
   standing: Standing<Text>,
+  winner: Winner,
 ) -> Bool {
   standing.index < items.size
-    and standing.best == rank_of(best_case(items, standing.index), standing.index)
-    and standing.worst == rank_of(worst_case(items, standing.index), standing.index)
+    and standing.best
+      == rank_for(best_case_for(items, standing.index, winner), standing.index, winner)
+    and standing.worst
+      == rank_for(worst_case_for(items, standing.index, winner), standing.index, winner)
 }
 
 // Whether each item outside the tier is always ahead of all those in it, or always behind them.
-spec fn stands_apart<Score: Ordered>(items: [Item<Text, Score>], tier: [Standing<Text>]) -> Bool {
+spec fn stands_apart<Score: Ordered>(
+  items: [Item<Text, Score>],
+  tier: [Standing<Text>],
+  winner: Winner,
+) -> Bool {
   every index in 0..items.size {
     lists(tier, index)
-      or (every member in tier { is_always_ahead(items, index, member.index) })
-      or (every member in tier { is_always_ahead(items, member.index, index) })
+      or (every member in tier { is_always_ahead(items, index, member.index, winner) })
+      or (every member in tier { is_always_ahead(items, member.index, index, winner) })
   }
 }
 
@@ -28,24 +35,28 @@ proof fn split_parts_share_no_rank<Score: Ordered>(
   upper: [Int],
   above: Standing<Text>,
   below: Standing<Text>,
+  winner: Winner,
 ) {
-  require bounds_are_valid(items), stands_apart(items, tier), is_split(items, tier, upper)
-  require has_true_range(items, above), lists(tier, above.index)
-  require has_true_range(items, below), lists(tier, below.index)
+  require bounds_are_valid(items),
+    stands_apart(items, tier, winner),
+    is_split(items, tier, upper, winner)
+  require has_true_range(items, above, winner), lists(tier, above.index)
+  require has_true_range(items, below, winner), lists(tier, below.index)
   claim if upper.has(above.index) and not upper.has(below.index) { above.worst < below.best }
 
   // Otherwise some item can do as well as `above` and as badly as `below`, so it fits neither part.
   if upper.has(above.index) and not upper.has(below.index) and below.best <= above.worst {
-    first = worst_case(items, above.index)
-    second = best_case(items, below.index)
+    first = worst_case_for(items, above.index, winner)
+    second = best_case_for(items, below.index, winner)
     prove is_outcome(items, first) and is_outcome(items, second)
-    someone_spans(first, second, above.index, below.index)
+    someone_spans(first, second, above.index, below.index, winner)
     prove every index in 0..items.size {
-      is_always_ahead(items, index, below.index) or is_always_ahead(items, above.index, index)
+      is_always_ahead(items, index, below.index, winner)
+        or is_always_ahead(items, above.index, index, winner)
     }
 
     prove every index in 0..items.size {
-      rank_of(second, index) < below.best or above.worst < rank_of(first, index)
+      rank_for(second, index, winner) < below.best or above.worst < rank_for(first, index, winner)
     }
   }
 }
@@ -55,21 +66,28 @@ proof fn unbroken_tier_has_no_split<Score: Ordered>(
   items: [Item<Text, Score>],
   tier: [Standing<Text>],
   upper: [Int],
+  winner: Winner,
 ) {
-  require bounds_are_valid(items), stands_apart(items, tier), is_unbroken(tier)
+  require bounds_are_valid(items), stands_apart(items, tier, winner), is_unbroken(tier)
   require every member in tier {
-    has_true_range(items, member) and member.best <= member.worst
+    has_true_range(items, member, winner) and member.best <= member.worst
   }
 
-  claim not is_split(items, tier, upper)
+  claim not is_split(items, tier, upper, winner)
 
-  if is_split(items, tier, upper) {
+  if is_split(items, tier, upper, winner) {
+    prove every above in tier {
+      every below in tier {
+        if upper.has(above.index) and not upper.has(below.index) { above.worst < below.best }
+      }
+    } by {
+      split_parts_share_no_rank(items, tier, upper, above, below, winner)
+    }
+
     side = upper.has(tier[0].index)
     if tier.find_where(member => upper.has(member.index) != side) is some(later) {
       prove every earlier in 0..later {
         not (tier[earlier].best <= tier[later].best <= tier[earlier].worst)
-      } by {
-        split_parts_share_no_rank(items, tier, upper, tier[earlier], tier[later])
       }
     }
   }
