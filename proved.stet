@@ -343,6 +343,43 @@ fn split_into_tiers<Score: Ordered + Copy>(
   tiers
 }
 
+// Whether one item's low bound equals another's high bound, so that a tie decides a range.
+spec fn have_touching_bounds<Score: Ordered>(items: [Item<Text, Score>]) -> Bool {
+  any a in 0..items.size {
+    any b in 0..items.size { a != b and items[a].low == items[b].high }
+  }
+}
+
+// Ties aside, letting the lowest score win turns the table upside down.
+fn turn_upside_down<Score: Ordered + Copy>(
+  items: [Item<Text, Score>],
+  places: Size,
+) -> (Ranking<Text>, Ranking<Text>) {
+  claim if bounds_are_valid(items) and not have_touching_bounds(items) {
+    succeeds and every index, upright in result.0.standings {
+      spec flipped = result.1.standings[index]
+      flipped.best == items.size + 1 - upright.worst
+        and flipped.worst == items.size + 1 - upright.best
+    }
+  }
+
+  highest = rank(items, places)
+  lowest = rank(items, places, winner: :lowest)
+  prove every index, upright in highest.standings {
+    if not have_touching_bounds(items) {
+      lowest.standings[index].best + upright.worst == items.size + 1
+        and lowest.standings[index].worst + upright.best == items.size + 1
+    }
+  } by {
+    prove identical(best_case_for(items, index, :lowest), worst_case_for(items, index, :highest))
+    prove identical(worst_case_for(items, index, :lowest), best_case_for(items, index, :highest))
+    untied_rank_is_mirrored(best_case_for(items, index, :highest), index)
+    untied_rank_is_mirrored(worst_case_for(items, index, :highest), index)
+  }
+
+  (highest, lowest)
+}
+
 // Generic code is only proved for the types that it's used with, so this uses it with Int and F64.
 pub fn use_with_ints(
   before: [Item<Text, Int>],
@@ -356,6 +393,7 @@ pub fn use_with_ints(
   _ = measure_the_advised(before, after, places, winner)
   _ = measure_the_others(before, after, places, winner)
   _ = split_into_tiers(before, places, winner)
+  _ = turn_upside_down(before, places)
 }
 
 pub fn use_with_floats(
@@ -370,4 +408,5 @@ pub fn use_with_floats(
   _ = measure_the_advised(before, after, places, winner)
   _ = measure_the_others(before, after, places, winner)
   _ = split_into_tiers(before, places, winner)
+  _ = turn_upside_down(before, places)
 }

@@ -28,6 +28,13 @@ proof fn ranks_are_distinct<Score: Ordered>(scores: [Score], winner: Winner) {
   }
 }
 
+// A rival that doesn't tie with an item is ahead of it for just one of the two winners.
+proof fn untied_rank_is_mirrored<Score: Ordered>(scores: [Score], index: Int) {
+  require are_comparable(scores), 0 <= index < scores.size
+  require every other in 0..scores.size { other == index or scores[other] != scores[index] }
+  claim rank_for(scores, index, :lowest) + rank_for(scores, index, :highest) == scores.size + 1
+}
+
 // There are as many items in the top places as there are places.
 proof fn top_places_are_filled<Score: Ordered>(scores: [Score], places: Int, winner: Winner) {
   require are_comparable(scores), 0 <= places <= scores.size
