@@ -28,11 +28,12 @@ fn main() {
 
 When you learn more, narrow the bounds and call `rank` again. demo/main.stet does that until a contest is decided. Build it with `stet build demo/main.stet -o tmp/demo`.
 
-**The tie rule.** A higher score ranks higher, and rank 1 is the top. Of two equal scores, the item that is listed first ranks higher, so no rank is shared. Keep the items in the same order from one call to the next, or a certain verdict that rests on a tie can be reversed.
+**The tie rule.** A higher score ranks higher, unless you let the lowest win, and rank 1 is the top. Either way, of two equal scores, the item that is listed first ranks higher, so no rank is shared. Keep the items in the same order from one call to the next, or a certain verdict that rests on a tie can be reversed.
 
 | Call | What it gives |
 |-|-|
 | `rank(items, places)` | A `Ranking`. It fails with `InvalidBounds { index }` at the first item whose low bound is above its high one, or that has a NaN. `places` is a `Size`, which may be 0 or more than there are items. |
+| `rank(items, places, winner: :lowest)` | The same, with the lower score finishing ahead. A `Winner` is `:highest`, the default, or `:lowest`. |
 | `ranking.standings` | A `Standing` for each item, in the order given, with its `id`, `index`, `best` and `worst` rank, `verdict` and `is_exact`. |
 | `ranking.with_verdict(v)` | The standings that are `:certainly_in`, `:certainly_out` or `:undecided`, in the order given. |
 | `ranking.is_decided()` | Whether nobody is undecided. The order of the top places may still be open. |
@@ -57,6 +58,37 @@ These are the mean numbers of measurements that decided 500 random contests of 5
 | exact | 1 | 6.1 | 10.2 |
 | exact | 3 | 12.1 | 17.9 |
 | exact | 10 | 22.1 | 29.2 |
+
+## When the lowest score wins
+For lap times, latencies or finishing times, pass `winner: :lowest`. The low bound is still the smaller one, and rank 1 is still the winner. Nothing is negated, so it takes any type of score that `rank` does, including unsigned numbers and Moments.
+
+```stet
+import local/rankbounds { Item, Standing, rank }
+
+fn names(standings: [Standing<Text>]) -> Text { standings.map(it => it.id).join(", ") }
+
+fn main() {
+  laps: List<Item<Text, Duration>> = [
+    Item { id: "Ada", low: 61s, high: 66s },
+    Item { id: "Bo", low: 58s, high: 62s },
+    Item { id: "Cy", low: 64s, high: 64s },
+    Item { id: "Dee", low: 70s, high: 90s },
+    Item { id: "Eli", low: 50s, high: 55s },
+  ]
+
+  ranking = rank(laps, places: 2, winner: :lowest)
+  ada = ranking.standings[0]
+  Console.print("{ada.best} to {ada.worst}")  // 2 to 4
+  Console.print(names(ranking.with_verdict(:certainly_in)))  // Eli
+  Console.print(ranking.tiers().map(names).join(" > "))  // Eli > Ada, Bo, Cy > Dee
+  Console.print(names(ranking.worth_measuring()))  // Bo, Ada
+}
+```
+
+- Ties aside, this turns the table upside down. Of `n` items, one that ranked from `b` to `w` ranks from `n + 1 - w` to `n + 1 - b`, and the tiers come in the opposite order.
+- **A tie still goes to the item that is listed first.** So where one item's low bound equals another's high bound, the ranks can differ from that formula.
+- The advice takes its distances from these ranks, and the bounds change roles: its rule 2 goes by lowest low bound, and its rule 3 by highest high bound.
+- It refuses the same items, and takes about as long. `rank_with_total` and `votes_to_clinch` are for higher scores only.
 
 ## When the votes come from one pool
 `rank` lets every rival have all the uncounted votes at once, so it calls winners late. For Int scores, `rank_with_total` also takes a total, which is the most that the final scores can add up to. An ending is possible if each score is within its bounds, and their sum is at most the total. It may be less, since ballots can be spoiled.
@@ -109,7 +141,7 @@ Each takes O(n log n) time, and under a tenth of a second for 100,000 items. `vo
 - *Any bounds that aren't crossed are accepted, so items can be measured anywhere within them.* A negative low bound is refused, and so are low bounds that add up to more than the total.
 
 ## Good to know
-- For `rank`, a score is any ordered type, such as Int, F64, a Decimal or a tuple. Both bounds are included, and a float's may be infinite. If lower is better, pass `low: -slowest, high: -fastest`. That needs a score that can be negated, so turn an unsigned number into a wider signed one, or a Moment into a Duration, and negate each part of a tuple. Negating `Int.min_value()` overflows.
+- For `rank`, a score is any ordered type, such as Int, F64, a Decimal or a tuple. Both bounds are included, and a float's may be infinite.
 - An id is any value that can be copied. It's only a label, so ids may repeat.
 - `rank` takes each score to be free of the others. If yours are linked, the ranges and certain verdicts still hold, but a range may be wider than it need be, and an undecided item may really be settled. For a shared pool of votes, use `rank_with_total`.
 - Both ends of a range can be reached, but a tie may rule out a rank between them. If the second and third items tie, the first can't finish between them.
@@ -117,15 +149,16 @@ Each takes O(n log n) time, and under a tenth of a second for 100,000 items. `vo
 - `rank` takes O(n log n) time. A million items, with their tiers and advice, take up to about half a second and 215 MB, with Int scores.
 
 ## What's proved
-These hold of `rank`, for any number of items and places. They're proved for Int and F64 scores with Text ids, against the definition of a rank in meaning.stet. The claims are in rankbounds.stet, and those that take several calls are in proved.stet.
+These hold of `rank`, for any number of items and places, and whether the highest or the lowest score wins. They're proved for Int and F64 scores with Text ids, against the definition of a rank in meaning.stet. The claims are in rankbounds.stet, and those that take several calls are in proved.stet.
 
 - **Ranges.** For any scores within the bounds, each item's rank is in its range, and both ends of the range can be reached. Ties follow the rule above.
 - **Verdicts.** An item that is certainly in or certainly out is so for any scores within the bounds, and an undecided one can go either way. `with_verdict` lists just the items that have that verdict, in the order given, and `is_decided` is true just when no item can go either way.
 - **Places.** No more items are certainly in than there are places. Once all is decided, they fill every place, if there are enough items.
 - **Narrowing.** Narrowing any number of bounds never widens a range or changes a certain verdict.
 - **Tiers.** Each item is in exactly one tier, and always finishes ahead of every item in a later one. No tier is empty, and none could be split into two groups of which one always finishes ahead. A tier is listed in the order that the table gives.
-- **Advice.** `worth_measuring` lists each undecided item that isn't exact, once, and no others, in the order of the four rules above. Making all of those exact, anywhere within their bounds, decides every verdict. Narrowing only the other items changes no verdict.
+- **Advice.** `worth_measuring` lists each undecided item that isn't exact, once, and no others, in the order of the four rules above, with the bounds changing roles if the lowest wins. Making all of those exact, anywhere within their bounds, decides every verdict. Narrowing only the other items changes no verdict.
 - **Refusals.** `rank` fails only for crossed bounds or a NaN, and always for those. The failure has the index of the first such item.
+- **Upside down.** If no item's low bound equals another's high bound, the ranges with the lowest winning are those with the highest winning, turned upside down.
 
 With a total, these are proved for Text ids, and any bounds, places and total. The claims are in totals.stet and proved_totals.stet.
 
@@ -140,16 +173,17 @@ With a total, these are proved for Text ids, and any bounds, places and total. T
 Where the proofs stop:
 - Those about narrowing and measuring take the items to stay in the same order, with the same number of places.
 - The advice is proved to follow its rule of thumb. That needn't save measurements. The proof takes the standard library's word that a sort only asks for the keys of the list's own items.
-- That no call panics is proved when a program that imports the package is released, for the types that it uses. The importer scripts in test/ and slow/ make such releases, with Int, F64, Decimal, tuple, list and record scores.
+- That no call panics is proved when a program that imports the package is released, for the types that it uses. The importer scripts in test/ and slow/ make such releases, with Int, u64, F64, Decimal, Duration, Moment, tuple, list and record scores.
 
 No rule is left to a check at run time.
 
 ## What's only tested
-- **Other types of score.** Generated contests get the same standings and advice with u64, F32, Decimal, Duration, Text, tuple, list and record scores as with Ints. Examples try a NaN inside a tuple.
+- **Other types of score.** Generated contests get the same standings and advice with u64, F32, Decimal, Duration, Text, tuple, list and record scores as with Ints, for either winner. Examples try Moments, and a NaN inside a tuple.
+- **When the lowest wins,** that the ranking is `==` to that of the negated bounds, and that the tiers are the usual ones in the opposite order, ties aside.
 - **What the advice saves.** test/savings.stet fails unless it beats list order in each row of the table above.
 - **With a total,** that no tier could be split, and that a total which covers every high bound gives a ranking that is `==` to `rank`'s.
 - **The text of each failure** has one example.
-- **That an importer can be released.** test/importer.sh releases and runs the examples above, and checks what they print against their comments. It and test/importer_total.sh do the same for programs with claims and proved guards of their own. slow/importer_types.sh does it for other types of score, including one whose order the prover can't follow. That takes over a minute, so run it by hand.
-- **Size.** test/large.stet ranks a million items, and checks the order of their advice. The time and the memory were measured by hand, and no test or proof limits them. test/large_count.stet ranks 100,000 items with a total, in six shapes with five pools each, and fails if that or finding an item's votes to clinch takes over two seconds.
+- **That an importer can be released.** test/importer.sh releases and runs the examples above, and checks what they print against their comments. It, test/importer_total.sh and test/importer_lowest.sh do the same for programs with claims and proved guards of their own. slow/importer_types.sh does it for other types of score, including one whose order the prover can't follow. That takes over a minute, so run it by hand.
+- **Size.** test/large.stet ranks a million items for each winner, and checks the order of their advice. The time and the memory were measured by hand, and no test or proof limits them. test/large_count.stet ranks 100,000 items with a total, in six shapes with five pools each, and fails if that or finding an item's votes to clinch takes over two seconds.
 
-The tests also check the proved rules against models that share nothing with the claims (tests/model.tests). For every contest of up to four items and three scores, and for generated ones with up to six items, they play out every ending and every result of measuring the advised items. They check the tiers and the advice on generated contests of up to 100 items too. tests/totals_model.tests plays out the small contests with totals and votes to clinch, and compares the ranges of larger ones with a plain way to find them.
+The tests also check the proved rules against models that share nothing with the claims (tests/model.tests), for either winner. For every contest of up to four items and three scores, and for generated ones with up to six items, they play out every ending and every result of measuring the advised items. They check the tiers and the advice on generated contests of up to 100 items too. tests/totals_model.tests plays out the small contests with totals and votes to clinch, and compares the ranges of larger ones with a plain way to find them.

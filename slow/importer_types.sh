@@ -59,3 +59,44 @@ fn main() {
   Console.print("{ranking.worth_measuring().map(it => it.id)}")  // [1]
 }
 END
+
+# The same types, with the lowest score winning.
+release_and_run <<'END'
+import local/rankbounds { Item, Ranking, rank }
+
+type Points = Decimal(2)
+type Rounds = List<List<F64>>
+
+data Tally { total: Int, parts: List<Tally> = [] }
+Tally is Ordered
+
+fn rank_lowest<Score: Ordered + Copy>(items: [Item<Int, Score>]) -> Ranking<Int> {
+  claim if succeeds { result.standings.size == items.size }
+
+  rank(items, places: 1, winner: :lowest)
+}
+
+fn summary<Score: Ordered + Copy + Owned>(low: Score, middle: Score, high: Score) -> Text {
+  ranking = rank_lowest<Score>([
+    Item { id: 1, low: high, high },
+    Item { id: 2, low: middle, high: middle },
+    Item { id: 3, low, high },
+  ])
+
+  undecided = ranking.with_verdict(:undecided).map(it => it.id)
+  tiers = ranking.tiers().map(tier => tier.map(it => it.id))
+  advised = ranking.worth_measuring().map(it => it.id)
+  "{ranking.is_decided()} {undecided} {tiers} {advised}"
+}
+
+fn tally(total: Int) -> Tally { Tally { total } }
+
+fn main() {
+  Console.print(summary(0.5, 1.5, 2.5))  // false [2, 3] [[2, 3, 1]] [3]
+  Console.print(summary<Points>(9.25, 9.50, 9.75))  // false [2, 3] [[2, 3, 1]] [3]
+  Console.print(summary((1, 5), (1, 7), (2, 0)))  // false [2, 3] [[2, 3, 1]] [3]
+  Console.print(summary<List<F64>>([1.0], [1.0, 0.5], [2.0]))  // false [2, 3] [[2, 3, 1]] [3]
+  Console.print(summary<Rounds>([[1.0]], [[1.5]], [[2.0]]))  // false [2, 3] [[2, 3, 1]] [3]
+  Console.print(summary(tally(1), tally(2), tally(3)))  // false [2, 3] [[2, 3, 1]] [3]
+}
+END

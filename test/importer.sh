@@ -4,7 +4,7 @@
 . test/support/importing.sh
 
 # The README's examples.
-for wanted in 1 2; do
+for wanted in 1 2 3; do
   awk -v wanted=$wanted '/^```/ { inside = /stet/ && ++seen == wanted; next } inside' \
     "$package/README.md" | release_and_run
 done
