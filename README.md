@@ -131,7 +131,7 @@ They fail with the first of these that applies:
 2. `InvalidTotal { total }`, if the total is below the sum of the low bounds.
 3. `NoSuchItem { index }`, if `votes_to_clinch` is asked about an index that isn't in the list.
 
-Each takes O(n log n) time, and under a tenth of a second for 100,000 items. `votes_to_clinch` sorts the items anew on each call.
+Each takes O(n log n) time, and under a fifth of a second for 100,000 items. `votes_to_clinch` sorts the items anew on each call.
 
 **What doesn't hold with a total.** `rank` promises these, and `rank_with_total` doesn't:
 - *Narrowing only the items that aren't advised changes no verdict.* Votes for such an item shrink the pool, and can settle others.
@@ -146,7 +146,7 @@ Each takes O(n log n) time, and under a tenth of a second for 100,000 items. `vo
 - `rank` takes each score to be free of the others. If yours are linked, the ranges and certain verdicts still hold, but a range may be wider than it need be, and an undecided item may really be settled. For a shared pool of votes, use `rank_with_total`.
 - Both ends of a range can be reached, but a tie may rule out a rank between them. If the second and third items tie, the first can't finish between them.
 - Rankings can be compared with `==`, and equal ones give the same advice. A `Ranking` has a private field, so a pattern that takes one apart has to end with `..`.
-- `rank` takes O(n log n) time. A million items, with their tiers and advice, take up to about half a second and 215 MB, with Int scores.
+- `rank` takes O(n log n) time. A million items, with their tiers and advice, take up to about a second and 215 MB, with Int scores.
 
 ## What's proved
 These hold of `rank`, for any number of items and places, and whether the highest or the lowest score wins. They're proved for Int and F64 scores with Text ids, against the definition of a rank in meaning.stet. The claims are in rankbounds.stet, and those that take several calls are in proved.stet.
