@@ -152,27 +152,29 @@ Each takes O(n log n) time, and under a fifth of a second for 100,000 items. `vo
 These hold of `rank`, for any number of items and places, and whether the highest or the lowest score wins. They're proved for Int and F64 scores with Text ids, against the definition of a rank in meaning.stet. The claims are in rankbounds.stet, and those that take several calls are in proved.stet.
 
 - **Ranges.** For any scores within the bounds, each item's rank is in its range, and both ends of the range can be reached. Ties follow the rule above.
-- **Verdicts.** An item that is certainly in or certainly out is so for any scores within the bounds, and an undecided one can go either way. `with_verdict` lists just the items that have that verdict, in the order given, and `is_decided` is true just when no item can go either way.
+- **Verdicts.** Whatever the scores are within the bounds, an item that is certainly in makes the top places, and one that is certainly out doesn't. An undecided item can go either way. `with_verdict` lists just the items that have that verdict, in the order given, and `is_decided` is true just when no item can go either way.
 - **Places.** No more items are certainly in than there are places. Once all is decided, they fill every place, if there are enough items.
 - **Narrowing.** Narrowing any number of bounds never widens a range or changes a certain verdict.
-- **Tiers.** Each item is in exactly one tier, and always finishes ahead of every item in a later one. No tier is empty, and none could be split into two groups of which one always finishes ahead. A tier is listed in the order that the table gives.
-- **Advice.** `worth_measuring` lists each undecided item that isn't exact, once, and no others, in the order of the four rules above, with the bounds changing roles if the lowest wins. Making all of those exact, anywhere within their bounds, decides every verdict. Narrowing only the other items changes no verdict.
+- **Tiers.** Each item is in exactly one tier, and always finishes ahead of every item in a later one. No tier is empty, and none could be split into two groups of which one always finishes ahead. A tier is listed by best rank, and then in the order given.
+- **Advice.** `worth_measuring` lists each undecided item that isn't exact, once, and no others. Its order follows the four rules above, with the bounds changing roles if the lowest wins. Making all the advised items exact, anywhere within their bounds, decides every verdict. Narrowing only the other items changes no verdict.
 - **Refusals.** `rank` fails only for crossed bounds or a NaN, and always for those. The failure has the index of the first such item.
-- **Upside down.** If no item's low bound equals another's high bound, the ranges with the lowest winning are those with the highest winning, turned upside down.
+- **Upside down.** Of `n` items, one that ranks from `b` to `w` when the highest wins ranks from `n + 1 - w` to `n + 1 - b` when the lowest does, if no item's low bound equals another's high bound.
 
 With a total, these are proved for Text ids, and any bounds, places and total. The claims are in totals.stet and proved_totals.stet.
 
-- **Ranges and verdicts.** Each item's rank is in its range in every possible ending, and possible endings reach both ends. An item is certainly in just when its worst rank makes the top places, and undecided just when only its best one does.
+- **Ranges and verdicts.** Each item's rank is in its range in every possible ending, and possible endings reach both ends. An item is certainly in if its worst rank makes the top places, certainly out if its best rank doesn't, and otherwise undecided.
 - **Narrowing.** Narrowing bounds or lowering the total, while some ending remains possible, never widens a range or changes a certain verdict.
-- **Votes to clinch.** The answer is within the item's reach. Given that many votes or more, the item is ranked as certainly in, and given fewer it isn't. If the answer is none, no amount within its reach is enough.
+- **Votes to clinch.** The answer is within the item's reach. Raising the item's low bound by at least that much makes it certainly in, and raising it by less doesn't, if the total and all other bounds stay the same. If the answer is none, no amount within its reach is enough.
 - **Tiers.** Each item is in exactly one tier, and finishes ahead of every item in a later one, in every possible ending.
-- **Advice.** An item is exact just when its reach equals its low bound. The advice lists each undecided item that isn't exact, once, in the order of the four rules, by reach. Making all of those exact, in any way that the total allows, decides every verdict.
-- **A total that covers every high bound** gives the same standings as `rank`.
+- **Advice.** An item is exact just when its reach equals its low bound. The advice lists each undecided item that isn't exact, once. Its order follows the four rules, with each reach in place of the high bound. Making all the advised items exact, in any way that the total allows, decides every verdict.
+- **A large total.** If the high bounds add up to no more than the total, and no low bound is negative, the standings are the same as `rank`'s.
 - **Refusals.** Both calls fail only for the causes listed above, and always for those, with the first that applies.
 
 Where the proofs stop:
-- Those about narrowing and measuring take the items to stay in the same order, with the same number of places.
-- The advice is proved to follow its rule of thumb. That needn't save measurements. The proof takes the standard library's word that a sort only asks for the keys of the list's own items.
+- The rules about narrowing and measuring need the same items in the same order, and the same number of places.
+- The advice is proved to follow its rule of thumb, which needn't save measurements. Its first item may be one whose measurement can't settle anything alone, and may stay first until it's exact. REVIEWS.md has an example.
+- The proofs take the standard library's word that a sort only looks at the list's own items.
+- If your own program makes a claim that rests on the ranges, its release has to prove them again for your type of score. That fails for `List<F64>` and `[F64; 3]`, so such a program can't be released.
 - That no call panics is proved when a program that imports the package is released, for the types that it uses. The importer scripts in test/ and slow/ make such releases, with Int, u64, F64, Decimal, Duration, Moment, tuple, list and record scores.
 
 No rule is left to a check at run time.
@@ -181,7 +183,7 @@ No rule is left to a check at run time.
 - **Other types of score.** Generated contests get the same standings and advice with u64, F32, Decimal, Duration, Text, tuple, list and record scores as with Ints, for either winner. Examples try Moments, and a NaN inside a tuple.
 - **When the lowest wins,** that the ranking is `==` to that of the negated bounds, and that the tiers are the usual ones in the opposite order, ties aside.
 - **What the advice saves.** test/savings.stet fails unless it beats list order in each row of the table above.
-- **With a total,** that no tier could be split, and that a total which covers every high bound gives a ranking that is `==` to `rank`'s.
+- **With a total,** that no tier could be split, and that the whole ranking is `==` to `rank`'s if the high bounds add up to no more than the total.
 - **The text of each failure** has one example.
 - **That an importer can be released.** test/importer.sh releases and runs the examples above, and checks what they print against their comments. It, test/importer_total.sh and test/importer_lowest.sh do the same for programs with claims and proved guards of their own. slow/importer_types.sh does it for other types of score, including one whose order the prover can't follow. That takes over a minute, so run it by hand.
 - **Size.** test/large.stet ranks a million items for each winner, and checks the order of their advice. The time and the memory were measured by hand, and no test or proof limits them. test/large_count.stet ranks 100,000 items with a total, in six shapes with five pools each, and fails if that or finding an item's votes to clinch takes over two seconds.
