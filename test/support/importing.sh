@@ -19,3 +19,24 @@ release_and_run() {
   out/main > "$work/printed"
   diff "$work/expected" "$work/printed"
 }
+
+# Releases a program that claims that no best rank is worse than its worst. The arguments are a type
+# of score, a low bound, a high bound, and what to add to the call of `rank`.
+release_range_claim() {
+  release_and_run <<END
+import local/rankbounds { Item, rank, Ranking }
+
+fn ranked(items: [Item<Int, $1>]) -> Ranking<Int> {
+  claim if succeeds {
+    every it in result.standings { it.best <= it.worst }
+  }
+
+  rank(items, places: 1${4-})
+}
+
+fn main() {
+  items: List<Item<Int, $1>> = [Item { id: 1, low: $2, high: $3 }]
+  Console.print("{ranked(items).standings.size}")  // 1
+}
+END
+}
