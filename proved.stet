@@ -410,3 +410,17 @@ pub fn use_with_floats(
   _ = split_into_tiers(before, places, winner)
   _ = turn_upside_down(before, places)
 }
+
+data Season { wins: Int, average: F64, name: Text }
+Season is Ordered
+
+// An importer that relies on `rank` proves its claims again, for its own type of score. So they're
+// proved here for each way to build a score out of parts, with floats and without.
+pub fn use_with_compound_scores(places: Size, winner: Winner) {
+  _ = read_advice<[Int; 3]>([], places, winner)
+  _ = read_advice<[F64; 3]>([], places, winner)
+  _ = read_advice<List<Text>>([], places, winner)
+  _ = read_advice<List<F64>>([], places, winner)
+  _ = read_advice<(Int, List<(Int, Int)>)>([], places, winner)
+  _ = read_advice<Season>([], places, winner)
+}
