@@ -44,9 +44,9 @@ fn tie_breaks_of<Id, Score: Ordered + Copy>(
     }
   }
 
-  prove if are_standings_of(standings, items) {
-    every later in 0..in_order.size {
-      every earlier in 0..later {
+  prove every later in 0..in_order.size {
+    every earlier in 0..later {
+      if are_standings_of(standings, items) {
         wins_tie(
           items,
           standings[in_order[earlier].index],
@@ -56,6 +56,8 @@ fn tie_breaks_of<Id, Score: Ordered + Copy>(
         )
       }
     }
+  } by {
+    marks_break_tie(items, standings, in_order[earlier], in_order[later], places, winner)
   }
 
   var turns = List.filled(items.size, Size(0))
@@ -99,13 +101,10 @@ fn Standing.distance_to_in(self, places: Size) -> Int { @worst - places }
 // Marks with equal scores stay in the same order.
 fn lowest_first<Score: Ordered + Copy>(take marks: List<Mark<Score>>) -> List<Mark<Score>> {
   claim is_permutation(result, old marks)
-  claim if are_ready_to_sort(old marks) {
-    result.strictly_sorted(
-      (a, b) => a.score < b.score or (a.score == b.score and a.index < b.index)
-    )
-  }
+  claim if are_ready_to_sort(old marks) { are_best_first(result, :lowest) }
 
-  marks.sort_by(mark => mark.score)
+  sort_by_score(edit marks)
+  proof ties_are_kept(marks, old marks)
   marks
 }
 
@@ -113,14 +112,23 @@ fn lowest_first<Score: Ordered + Copy>(take marks: List<Mark<Score>>) -> List<Ma
 // with equal scores are reversed twice, and so stay in the same order.
 fn highest_first<Score: Ordered + Copy>(take marks: List<Mark<Score>>) -> List<Mark<Score>> {
   claim is_permutation(result, old marks)
-  claim if are_ready_to_sort(old marks) {
-    result.strictly_sorted(
-      (a, b) => a.score > b.score or (a.score == b.score and a.index < b.index)
-    )
-  }
+  claim if are_ready_to_sort(old marks) { are_best_first(result, :highest) }
 
   marks.reverse()
-  marks.sort_by(mark => mark.score)
+  spec backward = marks
+  prove if are_ready_to_sort(old marks) {
+    backward.strictly_sorted((a, b) => a.index > b.index) and have_no_nan(backward)
+  }
+
+  sort_by_score(edit marks)
+  proof ties_are_kept(marks, backward)
   marks.reverse()
   marks
+}
+
+fn sort_by_score<Score: Ordered + Copy>(edit marks: List<Mark<Score>>) {
+  claim is_permutation(marks, old marks)
+  claim if have_no_nan(old marks) { is_stable_sort(marks, old marks) }
+
+  marks.sort_by(mark => mark.score)
 }

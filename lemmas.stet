@@ -1,4 +1,8 @@
 // Lemmas for the proofs in rankbounds.stet.
+//
+// An importer's release proves these again for its own type of score, and comparing an array or a
+// list opens into many cases. So a proof about all the items keeps its comparisons behind an opaque
+// term such as `beats`, and cites a lemma about a few scores for each law of the order.
 
 part of rankbounds
 
@@ -28,6 +32,75 @@ proof fn counting_gives_rank<Score: Ordered>(
     other => is_ahead(marks[other], own, winner),
     other => is_better(scores[other], scores[index], winner)
       or (scores[other] == scores[index] and other < index),
+  )
+}
+
+// Whether these are the items' best bounds and their worst ones, in the order given.
+spec fn are_bounds_of<Id, Score: Ordered>(
+  bests: [Mark<Score>],
+  worsts: [Mark<Score>],
+  items: [Item<Id, Score>],
+  winner: Winner,
+) -> Bool {
+  bests.size == items.size and worsts.size == items.size and every index, item in items {
+    bests[index].index == index
+      and identical(bests[index].score, best_score(item, winner))
+      and worsts[index].index == index
+      and identical(worsts[index].score, worst_score(item, winner))
+  }
+}
+
+// Whether these are an item's ranks in its best case and its worst.
+spec fn is_range_of<Id, Score: Ordered>(
+  items: [Item<Id, Score>],
+  index: Int,
+  best: Int,
+  worst: Int,
+  winner: Winner,
+) -> Bool {
+  opaque
+
+  require 0 <= index < items.size
+
+  best == rank_for(best_case_for(items, index, winner), index, winner)
+    and worst == rank_for(worst_case_for(items, index, winner), index, winner)
+}
+
+proof fn counting_gives_range<Id, Score: Ordered>(
+  items: [Item<Id, Score>],
+  bests: [Mark<Score>],
+  worsts: [Mark<Score>],
+  sorted_bests: [Mark<Score>],
+  sorted_worsts: [Mark<Score>],
+  index: Int,
+  winner: Winner,
+) {
+  require 0 <= index < items.size,
+    are_bounds_of(bests, worsts, items, winner),
+    bounds_are_valid(items)
+  require is_permutation(sorted_bests, bests), is_permutation(sorted_worsts, worsts)
+
+  spec best = 1 + sorted_worsts.count(mark => is_ahead(mark, bests[index], winner))
+  spec itself = Int(is_ahead(bests[index], worsts[index], winner))
+  spec worst = 1 + sorted_bests.count(mark => is_ahead(mark, worsts[index], winner)) - itself
+  claim is_range_of(items, index, best, worst, winner)
+
+  prove not is_ahead(worsts[index], bests[index], winner)
+  counting_gives_rank(
+    best_case_for(items, index, winner),
+    worsts,
+    sorted_worsts,
+    index,
+    bests[index],
+    winner,
+  )
+  counting_gives_rank(
+    worst_case_for(items, index, winner),
+    bests,
+    sorted_bests,
+    index,
+    worsts[index],
+    winner,
   )
 }
 
@@ -66,6 +139,44 @@ proof fn doing_better_never_hurts<Score: Ordered>(
   }
 
   claim rank_for(better, index, winner) <= rank_for(worse, index, winner)
+
+  rank_counts_those_ahead(better, index, winner)
+  rank_counts_those_ahead(worse, index, winner)
+
+  // A rival that's ahead stays ahead.
+  prove every other in 0..better.size {
+    if beats(better[other], other, better[index], index, winner) {
+      beats(worse[other], other, worse[index], index, winner)
+    }
+  } by {
+    still_beats(better[other], worse[other], other, better[index], worse[index], index, winner)
+  }
+}
+
+proof fn rank_counts_those_ahead<Score: Ordered>(scores: [Score], index: Int, winner: Winner) {
+  require 0 <= index < scores.size
+  claim rank_for(scores, index, winner)
+    == 1 + range_list(0, scores.size)
+      .count(other => beats(scores[other], other, scores[index], index, winner))
+}
+
+// One score still beats another if it gets better, and the other gets worse. None beats itself.
+proof fn still_beats<Score: Ordered>(
+  a: Score,
+  better_a: Score,
+  i: Int,
+  b: Score,
+  worse_b: Score,
+  j: Int,
+  winner: Winner,
+) {
+  claim if beats(a, i, b, j, winner)
+      and is_as_good(better_a, a, winner)
+      and is_as_good(b, worse_b, winner) {
+    beats(better_a, i, worse_b, j, winner)
+  }
+
+  claim not beats(a, i, a, i, winner)
 }
 
 // How many of the ranks in `from..to` are on each side of the cut-off.

@@ -42,6 +42,8 @@ pub fn SortedMarks.of<Score: Ordered>(
   claim is_permutation(result.marks, old marks) and result.winner == winner
   claim if every mark in old marks { mark.score == mark.score } { result.are_in_order() }
 
+  proof marks_can_be_sorted(marks, winner)
+
   // Here and in the search, testing the winner in each comparison makes ranking a quarter slower.
   match winner {
     :highest => marks.sort_with((a, b) => is_ahead(a, b, :highest))
@@ -58,8 +60,66 @@ pub fn SortedMarks.count_ahead_of<Score: Ordered>(self, mark: Mark<Score>) -> Si
     result == @marks.count(other => is_ahead(other, mark, @winner))
   }
 
+  // This spares the search from comparing the scores part by part.
+  prove if @are_in_order() {
+    @marks.is_partitioned(other => is_ahead(other, mark, @winner))
+  } by {
+    those_ahead_come_first(@marks, mark, @winner)
+  }
+
   match @winner {
     :highest => @marks.partition_point(other => is_ahead(other, mark, :highest))
     :lowest => @marks.partition_point(other => is_ahead(other, mark, :lowest))
+  }
+}
+
+// The laws of the order, which lemmas.stet gives the reason for citing one case at a time.
+proof fn marks_are_ordered<Score: Ordered>(
+  a: Mark<Score>,
+  b: Mark<Score>,
+  c: Mark<Score>,
+  winner: Winner,
+) {
+  claim not (is_ahead(a, b, winner) and is_ahead(b, a, winner))
+  claim if is_ahead(a, c, winner) and a.score == a.score and b.score == b.score {
+    is_ahead(a, b, winner) or is_ahead(b, c, winner)
+  }
+}
+
+proof fn marks_can_be_sorted<Score: Ordered>(marks: [Mark<Score>], winner: Winner) {
+  claim if every mark in marks { mark.score == mark.score } {
+    is_strict_weak_order(marks, (a, b) => is_ahead(a, b, winner))
+  } by {
+    prove every a in marks {
+      every b in marks { not (is_ahead(a, b, winner) and is_ahead(b, a, winner)) }
+    } by {
+      marks_are_ordered(a, b, b, winner)
+    }
+
+    prove every a in marks {
+      every b in marks {
+        every c in marks {
+          not is_ahead(a, c, winner) or is_ahead(a, b, winner) or is_ahead(b, c, winner)
+        }
+      }
+    } by {
+      marks_are_ordered(a, b, c, winner)
+    }
+  }
+}
+
+proof fn those_ahead_come_first<Score: Ordered>(
+  marks: [Mark<Score>],
+  own: Mark<Score>,
+  winner: Winner,
+) {
+  require every mark in marks { mark.score == mark.score }
+  require marks.sorted((a, b) => is_ahead(a, b, winner))
+  claim every later in 0..marks.size {
+    every earlier in 0..later {
+      is_ahead(marks[earlier], own, winner) or not is_ahead(marks[later], own, winner)
+    }
+  } by {
+    marks_are_ordered(marks[later], marks[earlier], own, winner)
   }
 }

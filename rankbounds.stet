@@ -300,29 +300,27 @@ fn rank_ranges<Id, Score: Ordered + Copy>(
   sorted_worsts = SortedMarks.of(worsts, winner)
   sorted_bests = SortedMarks.of(bests, winner)
 
+  // Knowing these before the loop keeps its proof short, for any type of score.
+  prove are_bounds_of(bests, worsts, items, winner)
+    and if bounds_are_valid(items) { sorted_worsts.are_in_order() and sorted_bests.are_in_order() }
+
   var ranges = List<(Size, Size)>()
   for index in 0..items.size {
+    invariant if bounds_are_valid(items) {
+      every done, (best, worst) in ranges { is_range_of(items, done, best, worst, winner) }
+    }
+
     best = 1 + sorted_worsts.count_ahead_of(bests[index])
 
     // An item's own best bound is among the bests, but it isn't its own rival.
     itself = Int(is_ahead(bests[index], worsts[index], winner))
     worst = 1 + sorted_bests.count_ahead_of(worsts[index]) - itself
-    proof counting_gives_rank(
-      best_case_for(items, index, winner),
-      worsts,
-      sorted_worsts.marks,
-      index,
-      bests[index],
-      winner,
-    )
-    proof counting_gives_rank(
-      worst_case_for(items, index, winner),
-      bests,
-      sorted_bests.marks,
-      index,
-      worsts[index],
-      winner,
-    )
+    prove if bounds_are_valid(items) { is_range_of(items, index, best, worst, winner) } by {
+      counting_gives_range(
+        items, bests, worsts, sorted_bests.marks, sorted_worsts.marks, index, winner,
+      )
+    }
+
     ranges.push((best, worst))
   }
 

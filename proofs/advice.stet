@@ -1,4 +1,4 @@
-// Terms for the proofs in advice.stet.
+// Terms and lemmas for the proofs in advice.stet.
 
 part of rankbounds
 
@@ -31,8 +31,101 @@ spec fn are_tie_breaks<Id, Score: Ordered>(
 
 // Whether these are in the order that their items were given, and free of NaN.
 spec fn are_ready_to_sort<Score: Ordered>(marks: [Mark<Score>]) -> Bool {
-  marks.strictly_sorted((a, b) => a.index < b.index)
-    and every mark in marks { mark.score == mark.score }
+  marks.strictly_sorted((a, b) => a.index < b.index) and have_no_nan(marks)
+}
+
+spec fn have_no_nan<Score: Ordered>(marks: [Mark<Score>]) -> Bool {
+  every mark in marks { mark.score == mark.score }
+}
+
+spec fn mark_beats<Score: Ordered>(a: Mark<Score>, b: Mark<Score>, winner: Winner) -> Bool {
+  beats(a.score, a.index, b.score, b.index, winner)
+}
+
+spec fn are_best_first<Score: Ordered>(marks: [Mark<Score>], winner: Winner) -> Bool {
+  every later in 0..marks.size {
+    every earlier in 0..later { mark_beats(marks[earlier], marks[later], winner) }
+  }
+}
+
+// Whether these are the original marks, by rising score, with equal ones in the order they had.
+spec fn is_stable_sort<Score: Ordered>(marks: [Mark<Score>], original: [Mark<Score>]) -> Bool {
+  opaque
+  have_no_nan(marks)
+    and marks.sorted((a, b) => a.score < b.score)
+    and keeps_ties(marks, original, (a, b) => a.score < b.score)
+}
+
+// Sorting marks that are in the order given puts the lowest first. Sorting them from the opposite
+// order puts the highest last.
+proof fn ties_are_kept<Score: Ordered>(marks: [Mark<Score>], original: [Mark<Score>]) {
+  claim every later in 0..marks.size {
+    every earlier in 0..later {
+      if is_stable_sort(marks, original) {
+        is_kept_in_order(marks[earlier], marks[later], original)
+      }
+    }
+  } by {
+    tie_is_kept(marks, original, earlier, later)
+  }
+}
+
+spec fn is_kept_in_order<Score: Ordered>(
+  a: Mark<Score>,
+  b: Mark<Score>,
+  original: [Mark<Score>],
+) -> Bool {
+  (if original.strictly_sorted((x, y) => x.index < y.index) { mark_beats(a, b, :lowest) })
+    and if original.strictly_sorted((x, y) => x.index > y.index) { mark_beats(b, a, :highest) }
+}
+
+proof fn tie_is_kept<Score: Ordered>(
+  marks: [Mark<Score>],
+  original: [Mark<Score>],
+  earlier: Int,
+  later: Int,
+) {
+  require is_stable_sort(marks, original), 0 <= earlier < later < marks.size
+
+  spec (a, b) = (marks[earlier], marks[later])
+  claim is_kept_in_order(a, b, original)
+
+  unfold is_stable_sort(marks, original)
+  tied_items_kept_order(marks, original, earlier, later, (x, y) => x.score < y.score)
+  prove a.score < b.score or (a.score == b.score and appears_before(original, a, b))
+}
+
+// The bound that breaks an item's ties.
+spec fn tie_score<Id, Score>(item: Item<Id, Score>, lean_out: Bool, winner: Winner) -> Score {
+  if lean_out { best_score(item, winner) } else { worst_score(item, winner) }
+}
+
+// Those that lean out come first, by best bound. The rest start from the other end.
+proof fn marks_break_tie<Id, Score: Ordered>(
+  items: [Item<Id, Score>],
+  standings: [Standing<Id>],
+  first: Mark<Score>,
+  second: Mark<Score>,
+  places: Int,
+  winner: Winner,
+) {
+  require are_standings_of(standings, items),
+    0 <= first.index < items.size,
+    0 <= second.index < items.size
+
+  spec (a, b) = (standings[first.index], standings[second.index])
+
+  require identical(first.score, tie_score(items[first.index], leans_out(a, places), winner))
+  require identical(second.score, tie_score(items[second.index], leans_out(b, places), winner))
+  require if leans_out(a, places) != leans_out(b, places) {
+    leans_out(a, places)
+  } else if leans_out(a, places) == (winner == :highest) {
+    mark_beats(first, second, :highest)
+  } else {
+    mark_beats(first, second, :lowest)
+  }
+
+  claim wins_tie(items, a, b, places, winner)
 }
 
 // Whether these are the bounds that break ties for the items that lean one way, in the order given.
@@ -50,14 +143,7 @@ spec fn are_marks_of<Id, Score: Ordered>(
     and (every mark in marks {
       0 <= mark.index < standings.size
         and leans_out(standings[mark.index], places) == lean_out
-        and identical(
-          mark.score,
-          if lean_out {
-            best_score(items[mark.index], winner)
-          } else {
-            worst_score(items[mark.index], winner)
-          },
-        )
+        and identical(mark.score, tie_score(items[mark.index], lean_out, winner))
     })
     and every index, standing in standings {
       if standing.is_worth_measuring() and leans_out(standing, places) == lean_out {
