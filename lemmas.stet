@@ -105,7 +105,7 @@ proof fn counting_gives_range<Id, Score: Ordered>(
 }
 
 // No outcome is better for an item than its best case, or worse than its worst case.
-proof fn cases_are_extremes<Id, Score: Ordered>(
+internal proof fn cases_are_extremes<Id, Score: Ordered>(
   items: [Item<Id, Score>],
   scores: [Score],
   winner: Winner,
@@ -153,7 +153,11 @@ proof fn doing_better_never_hurts<Score: Ordered>(
   }
 }
 
-proof fn rank_counts_those_ahead<Score: Ordered>(scores: [Score], index: Int, winner: Winner) {
+internal proof fn rank_counts_those_ahead<Score: Ordered>(
+  scores: [Score],
+  index: Int,
+  winner: Winner,
+) {
   require 0 <= index < scores.size
   claim rank_for(scores, index, winner)
     == 1 + range_list(0, scores.size)
@@ -180,7 +184,7 @@ proof fn still_beats<Score: Ordered>(
 }
 
 // How many of the ranks in `from..to` are on each side of the cut-off.
-proof fn count_ranks_around(from: Int, to: Int, places: Int) {
+internal proof fn count_ranks_around(from: Int, to: Int, places: Int) {
   require from <= places < to
   claim range_list(from, to).count(place => place <= places) == places + 1 - from
   claim range_list(from, to).count(place => place > places) == to - 1 - places

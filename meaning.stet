@@ -8,16 +8,16 @@ spec fn is_better<Score: Ordered>(a: Score, b: Score, winner: Winner) -> Bool {
 }
 
 // The tie rule: whether the score `a`, of the item at index `i`, finishes ahead of `b` at `j`.
-spec fn beats<Score: Ordered>(a: Score, i: Int, b: Score, j: Int, winner: Winner) -> Bool {
+internal spec fn beats<Score: Ordered>(a: Score, i: Int, b: Score, j: Int, winner: Winner) -> Bool {
   opaque
   is_better(a, b, winner) or (a == b and i < j)
 }
 
-spec fn best_score<Id, Score>(item: Item<Id, Score>, winner: Winner) -> Score {
+internal spec fn best_score<Id, Score>(item: Item<Id, Score>, winner: Winner) -> Score {
   if winner == :highest { item.high } else { item.low }
 }
 
-spec fn worst_score<Id, Score>(item: Item<Id, Score>, winner: Winner) -> Score {
+internal spec fn worst_score<Id, Score>(item: Item<Id, Score>, winner: Winner) -> Score {
   if winner == :highest { item.low } else { item.high }
 }
 
@@ -108,8 +108,54 @@ spec fn leans_out<Id>(standing: Standing<Id>, places: Int) -> Bool {
   places + 1 - standing.best <= standing.worst - places
 }
 
+// Whether the item at this index can land on either side of a bound of the item at `other`.
+spec fn can_cross<Id, Score: Ordered>(
+  item: Item<Id, Score>,
+  index: Int,
+  bound: Score,
+  other: Int,
+  winner: Winner,
+) -> Bool {
+  beats(best_score(item, winner), index, bound, other, winner)
+    and not beats(worst_score(item, winner), index, bound, other, winner)
+}
+
+// Whether an item stays on the same side of each bound of every other item, wherever it lands.
+pub spec fn is_idle<Id, Score: Ordered>(
+  items: [Item<Id, Score>],
+  index: Int,
+  winner: Winner,
+) -> Bool {
+  opaque
+
+  require 0 <= index < items.size
+
+  every other, rival in items {
+    other == index
+      or not (can_cross(items[index], index, best_score(rival, winner), other, winner)
+        or can_cross(items[index], index, worst_score(rival, winner), other, winner))
+  }
+}
+
 // Whether `a` is advised before `b`, if they're equally far from a verdict.
 spec fn wins_tie<Id, Score: Ordered>(
+  items: [Item<Id, Score>],
+  a: Standing<Id>,
+  b: Standing<Id>,
+  places: Int,
+  winner: Winner,
+) -> Bool {
+  require a.index < items.size, b.index < items.size
+
+  if is_idle(items, a.index, winner) != is_idle(items, b.index, winner) {
+    is_idle(items, b.index, winner)
+  } else {
+    wins_by_bounds(items, a, b, places, winner)
+  }
+}
+
+// The same, if both are idle or neither is.
+spec fn wins_by_bounds<Id, Score: Ordered>(
   items: [Item<Id, Score>],
   a: Standing<Id>,
   b: Standing<Id>,
@@ -130,7 +176,7 @@ spec fn wins_tie<Id, Score: Ordered>(
   }
 }
 
-// The whole order of the advice: further from a verdict, and then by the bounds.
+// The whole order of the advice: further from a verdict, then not idle, and then by the bounds.
 pub spec fn is_advised_before_for<Id, Score: Ordered>(
   items: [Item<Id, Score>],
   a: Standing<Id>,

@@ -1,12 +1,13 @@
 // This file is only here for its proofs, and users can't import it.
 
-part proved_totals, proofs/places, proofs/tiers
+part proved_totals, proofs/idle, proofs/places, proofs/tiers
 
 import ./rankbounds {
-  Item, Ranking, Standing, Winner, best_case_for, bounds_are_valid, counts_are_valid,
-  is_advised_before, is_advised_before_for, is_always_in, is_best_rank, is_ending, is_outcome,
-  is_unbroken, is_worst_rank, pool_of, rank, rank_for, rank_of, rank_with_total, reach_of,
-  votes_to_clinch, with_votes, within_reach, worst_case_for,
+  Item, Ranking, Standing, Winner, beats, best_case_for, best_score, is_idle, ranks_to_lose,
+  worst_score, bounds_are_valid, count_ranks_around, rank_counts_those_ahead, cases_are_extremes,
+  counts_are_valid, is_advised_before, is_advised_before_for, is_always_in, is_best_rank, is_ending,
+  is_outcome, is_unbroken, is_worst_rank, pool_of, rank, rank_for, rank_of, rank_with_total,
+  reach_of, votes_to_clinch, with_votes, within_reach, worst_case_for,
 }
 
 // Whether these are the same items, each with valid bounds that lie within those it had before.
@@ -133,6 +134,45 @@ fn read_advice<Score: Ordered + Copy>(
   }
 
   rank(items, places, winner).worth_measuring()
+}
+
+// The first advised item is never idle.
+fn first_advised<Score: Ordered + Copy>(
+  items: [Item<Text, Score>],
+  places: Size,
+  winner: Winner,
+) -> Standing<Text>? {
+  claim if succeeds and result is some(first) {
+    first.index < items.size and not is_idle(items, first.index, winner)
+  }
+
+  ranking = rank(items, places, winner)
+  advised = ranking.worth_measuring()
+  first = try advised.first()
+  proof if is_idle(items, first.index, winner) {
+    idle_has_wider_range(items, ranking.standings, first.index, winner)
+    wider_comes_first(items, ranking.standings, advised, places, winner)
+  }
+
+  first
+}
+
+// Measuring the first advised item is never pointless: its range depends on where it lands.
+fn measure_the_first<Score: Ordered + Copy>(
+  items: [Item<Text, Score>],
+  places: Size,
+  winner: Winner,
+) -> (Standing<Text>, Standing<Text>)? {
+  claim if succeeds and result is some((at_low, at_high)) {
+    at_low.best != at_high.best or at_low.worst != at_high.worst
+  }
+
+  index = (try first_advised(items, places, winner)).index
+  var at_low = copy items, at_high = copy items
+  at_low[index].high = items[index].low
+  at_high[index].low = items[index].high
+  proof crossing_changes_range(items, at_low, at_high, index, winner)
+  (rank(at_low, places, winner).standings[index], rank(at_high, places, winner).standings[index])
 }
 
 // Whether each of these standings' items has equal bounds.
@@ -390,6 +430,7 @@ pub fn use_with_ints(
   _ = rank_twice(before, after, places, winner)
   _ = read_verdicts(before, places, winner)
   _ = read_advice(before, places, winner)
+  _ = measure_the_first(before, places, winner)
   _ = measure_the_advised(before, after, places, winner)
   _ = measure_the_others(before, after, places, winner)
   _ = split_into_tiers(before, places, winner)
@@ -405,6 +446,7 @@ pub fn use_with_floats(
   _ = rank_twice(before, after, places, winner)
   _ = read_verdicts(before, places, winner)
   _ = read_advice(before, places, winner)
+  _ = measure_the_first(before, places, winner)
   _ = measure_the_advised(before, after, places, winner)
   _ = measure_the_others(before, after, places, winner)
   _ = split_into_tiers(before, places, winner)

@@ -108,6 +108,27 @@ pub fn read_advice_with_total(
   rank_with_total(items, places, total).worth_measuring()
 }
 
+// The first advised item is never idle, with each reach in place of the high bound.
+pub fn first_advised_with_total(
+  items: [Item<Text, Int>],
+  places: Size,
+  total: Int,
+) -> Standing<Text>? {
+  claim if succeeds and result is some(first) {
+    not is_idle(within_reach(items, total), first.index, :highest)
+  }
+
+  ranking = rank_with_total(items, places, total)
+  advised = ranking.worth_measuring()
+  first = try advised.first()
+  proof if is_idle(within_reach(items, total), first.index, :highest) {
+    idle_has_wider_range_with_total(items, total, ranking.standings, first.index)
+    wider_comes_first(within_reach(items, total), ranking.standings, advised, places, :highest)
+  }
+
+  first
+}
+
 // Making each advised item exact, in any way that the total allows, settles every verdict.
 pub fn count_the_advised(
   before: [Item<Text, Int>],

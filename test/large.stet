@@ -1,4 +1,4 @@
-// Ranks a million items in four shapes. It checks the order of the advice, and a sample of the
+// Ranks a million items in five shapes. It checks the order of the advice, and a sample of the
 // ranges by plain counting. Then it negates the bounds, and checks that the lowest winning agrees.
 import random
 import rankbounds { Item, Ranking, Standing, rank }
@@ -19,12 +19,28 @@ fn rank_against(
   })
 }
 
+// An item is idle if its two bounds are side by side, once all the bounds are sorted together.
+fn find_idle(items: [Item<Int, Int>]) -> List<Bool> {
+  bounds = items.flat_map(item => [(-item.low, item.id), (-item.high, item.id)].list()).sorted()
+  var is_idle = List.filled(items.size, false)
+  for at in 1..bounds.size {
+    if bounds[at - 1].1 == bounds[at].1 { is_idle[bounds[at].1] = true }
+  }
+
+  is_idle
+}
+
 // This rises along the advice.
-fn advice_key(items: [Item<Int, Int>], standing: Standing<Int>) -> (Int, Int, Int, Int) {
+fn advice_key(
+  items: [Item<Int, Int>],
+  is_idle: [Bool],
+  standing: Standing<Int>,
+) -> (Int, Bool, (Int, Int), Int) {
   item = items[standing.index]
   to_out = places + 1 - standing.best
   to_in = standing.worst - places
-  if to_out <= to_in { (-to_out, 0, -item.high, item.id) } else { (-to_in, 1, item.low, item.id) }
+  by_bounds = if to_out <= to_in { (0, -item.high) } else { (1, item.low) }
+  (-min(to_out, to_in), is_idle[item.id], by_bounds, item.id)
 }
 
 fn check(shape: Str, items: [Item<Int, Int>]) {
@@ -40,8 +56,10 @@ fn check(shape: Str, items: [Item<Int, Int>]) {
     panic("{shape}: the advice doesn't fit the verdicts")
   }
 
+  is_idle = find_idle(items)
   for later in 1..advised.size {
-    if advice_key(items, advised[later - 1]) >= advice_key(items, advised[later]) {
+    if advice_key(items, is_idle, advised[later - 1])
+        >= advice_key(items, is_idle, advised[later]) {
       panic("{shape}: the advice is out of order at {later}")
     }
   }
@@ -84,6 +102,12 @@ fn main() {
     id,
     low: -rng.below(1_000_000_000),
     high: 1 + rng.below(1_000_000_000),
+  }))
+
+  // Many of the narrow items are idle.
+  check("narrow among wide", List.filled_by(count, id => {
+    low = rng.below(1_000_000_000)
+    Item<Int, Int> { id, low, high: low + rng.below(if id % 4 == 0 { 2_000_000 } else { 500 }) }
   }))
 
   check("all tied", List.filled_by(count, id => Item<Int, Int> { id, low: 7, high: 7 }))

@@ -98,6 +98,16 @@ fn expect_tiers(ranking: Ranking<Int>, expected: [List<Int>]) {
   expect tiers.all(tier => tier.map(standing => (standing.best, standing.index)).is_sorted())
 }
 
+// Whether an item is on the same side of each bound of the others, at both of its own.
+fn is_idle(items: Contest, own: Item<Int, Int>, winner: Winner) -> Bool {
+  items.all(
+    rival => rival.id == own.id or [rival.low, rival.high].all(bound => {
+      key = (lag(bound, winner), rival.id)
+      ((lag(own.low, winner), own.id) < key) == ((lag(own.high, winner), own.id) < key)
+    })
+  )
+}
+
 // To get a verdict, a range has to lose all its ranks on one side of the cut-off.
 pub fn check_advice(
   items: Contest,
@@ -105,7 +115,7 @@ pub fn check_advice(
   places: Size,
   winner: Winner = :highest,
 ) {
-  var expected = List<(Int, (Int, Int), Int)>()
+  var expected = List<(Int, Bool, (Int, Int), Int)>()
   for id, standing in ranking.standings {
     var inside = 0, outside = 0
     for place in standing.best..=standing.worst {
@@ -118,12 +128,25 @@ pub fn check_advice(
         :lowest => if inside <= outside { (0, items[id].low) } else { (1, -items[id].high) }
       }
 
-      expected.push((-min(inside, outside), tie_break, id))
+      expected.push((-min(inside, outside), is_idle(items, items[id], winner), tie_break, id))
     }
   }
 
   expect ranking.worth_measuring().map(standing => standing.id)
-    == expected.sorted().map(((_, _, id)) => id)
+    == expected.sorted().map(((_, _, _, id)) => id)
+  if ranking.worth_measuring().first() is some(first) {
+    expect not is_idle(items, items[first.index], winner)
+  }
+}
+
+fn ranges_of(items: Contest, winner: Winner) -> List<(Size, Size)> {
+  rank(items, 1, winner).standings.map(it => (it.best, it.worst))
+}
+
+// Whether measuring this item alone can change any range.
+fn can_change_a_range(items: Contest, id: Int, winner: Winner) -> Bool {
+  before = ranges_of(items, winner)
+  measurements(items, it => it == id).any(measured => ranges_of(measured, winner) != before)
 }
 
 fn check_measuring(items: Contest, places: Size, winner: Winner) {
@@ -132,6 +155,7 @@ fn check_measuring(items: Contest, places: Size, winner: Winner) {
   undecided = ranking.with_verdict(:undecided).map(standing => standing.id)
   expect advised.sorted() == undecided.filter(id => items[id].low < items[id].high)
   expect advised.is_empty() == ranking.is_decided()
+  if advised.first() is some(first) { expect can_change_a_range(items, first, winner) }
 
   // Measuring the advised items settles every verdict, and measuring the rest changes none.
   for measured in measurements(items, id => advised.has(id)) {
@@ -159,6 +183,10 @@ fn check_contest(items: Contest, winner: Winner) {
   all_ranks = endings(items, winner)
   check_ranges(items, rank(items, 1, winner), all_ranks)
   check_tiers(items, rank(items, 1, winner), all_ranks)
+  for item in items {
+    expect is_idle(items, item, winner) == not can_change_a_range(items, item.id, winner)
+  }
+
   for places in 0..=items.size + 1 {
     ranking = rank(items, places, winner)
     check_verdicts(items, ranking, places, all_ranks)
