@@ -22,16 +22,20 @@ Rules 1 to 8 hold whether the highest or the lowest score wins.
 7. I'm only told to measure items that are undecided and not yet exact, and measuring all of those
    exactly settles every verdict.
 8. The advice is always in this order. An item's distance to out is the number of places, plus one,
-   minus its best rank. Its distance to in is its worst rank minus the number of places.
+   minus its best rank. Its distance to in is its worst rank minus the number of places. It's idle
+   if, wherever it lands within its bounds, it stays on the same side of each bound of every other
+   item, decided or not, with equal scores going by rule 5. The first advised item is never idle.
    - The item whose smaller distance is greater comes first.
-   - Among items that are equal on that, first come those whose distance to out is no more than their
-     distance to in, by highest high bound. Then come the rest, by lowest low bound. If the lowest
-     score wins, the former go by lowest low bound, and the rest by highest high bound.
+   - Among items that are equal on that, the idle ones come last.
+   - Among the idle ones, and among the others, first come those whose distance to out is no more
+     than their distance to in, by highest high bound. Then come the rest, by lowest low bound. If
+     the lowest score wins, the former go by lowest low bound, and the rest by highest high bound.
    - Where the bounds being compared are equal, the item listed first comes first.
 9. With a total, an ending is possible if each score is a whole number within its bounds, and their
    sum is at most the total. Rules 1 to 8 then hold over the possible endings only. The pool is the
    total minus the sum of the low bounds. An item's reach is its low bound plus the pool, or its high
-   bound if that is less. The reach stands for the high bound in the advice, and in what is exact.
+   bound if that is less. The reach stands for the high bound in the advice, and in what is exact or
+   idle.
 10. Narrowing bounds or lowering the total, while some ending remains possible, never widens a range
     or reverses a certain verdict.
 11. If the high bounds add up to no more than the total, every answer is as it is without a total.

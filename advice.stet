@@ -7,25 +7,96 @@ part of rankbounds
 fn tie_breaks_of<Id, Score: Ordered + Copy>(
   items: [Item<Id, Score>],
   standings: [Standing<Id>],
+  idle: [Bool],
   places: Size,
   winner: Winner,
 ) -> List<Size> {
-  require standings.size == items.size
+  require standings.size == items.size, idle.size == items.size
   claim result.size == items.size
-  claim if are_standings_of(standings, items) {
+  claim if are_standings_of(standings, items) and says_who_is_idle(idle, items, winner) {
     are_tie_breaks(result, items, standings, places, winner)
+  }
+
+  // Sorting one list by `idle[index]` would need a proof that isn't found for every type of score.
+  in_order = order_by_bounds(items, standings, idle, places, winner, are_idle: false)
+    + order_by_bounds(items, standings, idle, places, winner, are_idle: true)
+
+  prove every index, standing in standings {
+    if standing.is_worth_measuring() { in_order.has(index) }
+  }
+
+  prove if are_standings_of(standings, items) and says_who_is_idle(idle, items, winner) {
+    every later in 0..in_order.size {
+      every earlier in 0..later {
+        wins_tie(items, standings[in_order[earlier]], standings[in_order[later]], places, winner)
+      }
+    }
+  }
+
+  var turns = List.filled(items.size, Size(0))
+  for turn, index in in_order {
+    invariant every done in in_order[..turn] {
+      turns[done] < turn and in_order[turns[done]] == done
+    }
+
+    turns[index] = turn
+  }
+
+  turns
+}
+
+// The indexes of the idle items that are worth measuring, or else those of the others.
+fn order_by_bounds<Id, Score: Ordered + Copy>(
+  items: [Item<Id, Score>],
+  standings: [Standing<Id>],
+  idle: [Bool],
+  places: Size,
+  winner: Winner,
+  are_idle: Bool,
+) -> List<Int> {
+  require standings.size == items.size, idle.size == items.size
+  claim every index in result { 0 <= index < items.size }
+  claim every index in result { idle[index] == are_idle }
+  claim every index, standing in standings {
+    if standing.is_worth_measuring() and idle[index] == are_idle { result.has(index) }
+  }
+
+  claim if are_standings_of(standings, items) {
+    every later in 0..result.size {
+      every earlier in 0..later {
+        goes_by_bounds(items, standings, result[earlier], result[later], places, winner)
+      }
+    }
   }
 
   var near_out = List<Mark<Score>>(), near_in = List<Mark<Score>>()
   for index, standing in standings {
-    // An importer's release needs this, to prove `turns[mark.index]` for any type of score.
+    // An importer's release needs this, to prove the indexes safe for any type of score.
     invariant (every mark in near_out { 0 <= mark.index < index })
       and every mark in near_in { 0 <= mark.index < index }
 
-    invariant are_marks_of(near_out, items, standings[..index], places, winner, lean_out: true)
-    invariant are_marks_of(near_in, items, standings[..index], places, winner, lean_out: false)
+    invariant are_marks_of(
+      near_out,
+      items,
+      standings[..index],
+      idle,
+      places,
+      winner,
+      are_idle,
+      lean_out: true,
+    )
+    invariant are_marks_of(
+      near_in,
+      items,
+      standings[..index],
+      idle,
+      places,
+      winner,
+      are_idle,
+      lean_out: false,
+    )
 
-    if not standing.is_worth_measuring() { continue }
+    if not standing.is_worth_measuring() or idle[index] != are_idle { continue }
     if standing.distance_to_out(places) <= standing.distance_to_in(places) {
       near_out.push(Mark { score: items[index].best_bound(winner), index })
     } else {
@@ -38,19 +109,14 @@ fn tie_breaks_of<Id, Score: Ordered + Copy>(
     :lowest => lowest_first(near_out) + highest_first(near_in)
   }
 
-  prove every index, standing in standings {
-    if standing.is_worth_measuring() {
-      any mark in in_order { mark.index == index }
-    }
-  }
-
   prove every later in 0..in_order.size {
     every earlier in 0..later {
       if are_standings_of(standings, items) {
-        wins_tie(
+        goes_by_bounds(
           items,
-          standings[in_order[earlier].index],
-          standings[in_order[later].index],
+          standings,
+          in_order[earlier].index,
+          in_order[later].index,
           places,
           winner,
         )
@@ -60,16 +126,7 @@ fn tie_breaks_of<Id, Score: Ordered + Copy>(
     marks_break_tie(items, standings, in_order[earlier], in_order[later], places, winner)
   }
 
-  var turns = List.filled(items.size, Size(0))
-  for turn, mark in in_order {
-    invariant every done in in_order[..turn] {
-      turns[done.index] < turn and in_order[turns[done.index]].index == done.index
-    }
-
-    turns[mark.index] = turn
-  }
-
-  turns
+  in_order.map(mark => mark.index)
 }
 
 fn Item.best_bound<Id, Score: Copy>(self, winner: Winner) -> Score {

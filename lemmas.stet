@@ -35,75 +35,6 @@ proof fn counting_gives_rank<Score: Ordered>(
   )
 }
 
-// Whether these are the items' best bounds and their worst ones, in the order given.
-spec fn are_bounds_of<Id, Score: Ordered>(
-  bests: [Mark<Score>],
-  worsts: [Mark<Score>],
-  items: [Item<Id, Score>],
-  winner: Winner,
-) -> Bool {
-  bests.size == items.size and worsts.size == items.size and every index, item in items {
-    bests[index].index == index
-      and identical(bests[index].score, best_score(item, winner))
-      and worsts[index].index == index
-      and identical(worsts[index].score, worst_score(item, winner))
-  }
-}
-
-// Whether these are an item's ranks in its best case and its worst.
-spec fn is_range_of<Id, Score: Ordered>(
-  items: [Item<Id, Score>],
-  index: Int,
-  best: Int,
-  worst: Int,
-  winner: Winner,
-) -> Bool {
-  opaque
-
-  require 0 <= index < items.size
-
-  best == rank_for(best_case_for(items, index, winner), index, winner)
-    and worst == rank_for(worst_case_for(items, index, winner), index, winner)
-}
-
-proof fn counting_gives_range<Id, Score: Ordered>(
-  items: [Item<Id, Score>],
-  bests: [Mark<Score>],
-  worsts: [Mark<Score>],
-  sorted_bests: [Mark<Score>],
-  sorted_worsts: [Mark<Score>],
-  index: Int,
-  winner: Winner,
-) {
-  require 0 <= index < items.size,
-    are_bounds_of(bests, worsts, items, winner),
-    bounds_are_valid(items)
-  require is_permutation(sorted_bests, bests), is_permutation(sorted_worsts, worsts)
-
-  spec best = 1 + sorted_worsts.count(mark => is_ahead(mark, bests[index], winner))
-  spec itself = Int(is_ahead(bests[index], worsts[index], winner))
-  spec worst = 1 + sorted_bests.count(mark => is_ahead(mark, worsts[index], winner)) - itself
-  claim is_range_of(items, index, best, worst, winner)
-
-  prove not is_ahead(worsts[index], bests[index], winner)
-  counting_gives_rank(
-    best_case_for(items, index, winner),
-    worsts,
-    sorted_worsts,
-    index,
-    bests[index],
-    winner,
-  )
-  counting_gives_rank(
-    worst_case_for(items, index, winner),
-    bests,
-    sorted_bests,
-    index,
-    worsts[index],
-    winner,
-  )
-}
-
 // No outcome is better for an item than its best case, or worse than its worst case.
 internal proof fn cases_are_extremes<Id, Score: Ordered>(
   items: [Item<Id, Score>],

@@ -6,7 +6,16 @@
 
 pub module
 
-part advice, totals, worst, meaning, lemmas, proofs/advice, proofs/totals, proofs/worst
+part advice
+part bounds
+part totals
+part worst
+part meaning
+part lemmas
+part proofs/advice
+part proofs/bounds
+part proofs/totals
+part proofs/worst
 
 must not panic
 
@@ -136,7 +145,14 @@ pub fn rank<Id: Copy, Score: Ordered + Copy>(
     fail InvalidBounds { index }
   }
 
-  ranking = ranking_of(items, rank_ranges(items, winner), places, winner)
+  bounds = Bounds.of(items, winner)
+  ranking = ranking_of(
+    items,
+    rank_ranges(items, bounds, winner),
+    find_idle(items, bounds, winner),
+    places,
+    winner,
+  )
   prove every scores: List<Score> {
     if is_outcome(items, scores) {
       every index, standing in ranking.standings {
@@ -210,10 +226,11 @@ pub fn Ranking.tiers<Id: Copy>(self) -> List<List<Standing<Id>>> {
 }
 
 // The undecided items that aren't exact yet, starting with the one that's most worth measuring.
-// Those furthest from a verdict come first. Among equals, first come those at least as near to out
-// as to in, by highest high bound, and then the rest, by lowest low bound. If the lowest score
-// wins, the former go by lowest low bound, and the rest by highest high bound. If those bounds are
-// equal, the item listed first comes first.
+// Those furthest from a verdict come first. Among equals, the idle ones come last, which are those
+// that can't cross any bound of another item. Within each of those two groups, first come those at
+// least as near to out as to in, by highest high bound, and then the rest, by lowest low bound. If
+// the lowest score wins, the former go by lowest low bound, and the rest by highest high bound. If
+// those bounds are equal, the item listed first comes first.
 pub fn Ranking.worth_measuring<Id: Copy>(self) -> List<Standing<Id>> {
   claim is_permutation(
     result,
@@ -248,14 +265,15 @@ pub fn Ranking.worth_measuring<Id: Copy>(self) -> List<Standing<Id>> {
   open
 }
 
-// All the rest of a ranking follows from each item's best and worst rank.
+// All the rest of a ranking follows from each item's best and worst rank, and whether it's idle.
 fn ranking_of<Id: Copy, Score: Ordered + Copy>(
   items: [Item<Id, Score>],
   ranges: [(Size, Size)],
+  idle: [Bool],
   places: Size,
   winner: Winner,
 ) -> Ranking<Id> {
-  require ranges.size == items.size
+  require ranges.size == items.size, idle.size == items.size
 
   standings = List.filled_by(items.size, index => {
     item = items[index]
@@ -264,7 +282,7 @@ fn ranking_of<Id: Copy, Score: Ordered + Copy>(
     Standing { id: item.id, index, best, worst, verdict, is_exact: item.low == item.high }
   })
 
-  tie_breaks = tie_breaks_of(items, standings, places, winner)
+  tie_breaks = tie_breaks_of(items, standings, idle, places, winner)
   Ranking { places, standings, tie_breaks }
 }
 
@@ -276,61 +294,4 @@ fn verdict_of(best: Size, worst: Size, places: Size) -> Verdict {
 // look.
 fn Item.has_valid_bounds<Id, Score: Ordered>(self) -> Bool {
   @low <= @high and @low == @low and @high == @high
-}
-
-// Each item's best and worst rank. An item does best at its best bound with its rivals at their
-// worst ones, and worst the other way round.
-fn rank_ranges<Id, Score: Ordered + Copy>(
-  items: [Item<Id, Score>],
-  winner: Winner,
-) -> List<(Size, Size)> {
-  claim result.size == items.size
-  claim if bounds_are_valid(items) {
-    every index, (best, worst) in result {
-      best == rank_for(best_case_for(items, index, winner), index, winner)
-        and worst == rank_for(worst_case_for(items, index, winner), index, winner)
-    }
-  }
-
-  (bests, worsts) = match winner {
-    :highest => (high_marks(items), low_marks(items))
-    :lowest => (low_marks(items), high_marks(items))
-  }
-
-  sorted_worsts = SortedMarks.of(worsts, winner)
-  sorted_bests = SortedMarks.of(bests, winner)
-
-  // Knowing these before the loop keeps its proof short, for any type of score.
-  prove are_bounds_of(bests, worsts, items, winner)
-    and if bounds_are_valid(items) { sorted_worsts.are_in_order() and sorted_bests.are_in_order() }
-
-  var ranges = List<(Size, Size)>()
-  for index in 0..items.size {
-    invariant if bounds_are_valid(items) {
-      every done, (best, worst) in ranges { is_range_of(items, done, best, worst, winner) }
-    }
-
-    best = 1 + sorted_worsts.count_ahead_of(bests[index])
-
-    // An item's own best bound is among the bests, but it isn't its own rival.
-    itself = Int(is_ahead(bests[index], worsts[index], winner))
-    worst = 1 + sorted_bests.count_ahead_of(worsts[index]) - itself
-    prove if bounds_are_valid(items) { is_range_of(items, index, best, worst, winner) } by {
-      counting_gives_range(
-        items, bests, worsts, sorted_bests.marks, sorted_worsts.marks, index, winner,
-      )
-    }
-
-    ranges.push((best, worst))
-  }
-
-  ranges
-}
-
-fn low_marks<Id, Score: Copy>(items: [Item<Id, Score>]) -> List<Mark<Score>> {
-  List.filled_by(items.size, index => Mark { score: items[index].low, index })
-}
-
-fn high_marks<Id, Score: Copy>(items: [Item<Id, Score>]) -> List<Mark<Score>> {
-  List.filled_by(items.size, index => Mark { score: items[index].high, index })
 }

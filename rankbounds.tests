@@ -171,7 +171,7 @@ test "the number of possible ranks doesn't count" {
 
 test "where the bounds that are compared are equal, the item listed first is measured first" {
   expect to_measure([(5, 9), (0, 9), (7, 7), (3, 9)], 1) == [0, 1, 3]
-  expect to_measure([(0, 5), (0, 9), (0, 7)], 2) == [0, 1, 2]
+  expect to_measure([(0, 9), (0, 5), (0, 7)], 2) == [0, 1, 2]
 }
 
 test "the two zeros of a float are equal bounds for the advice" {

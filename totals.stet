@@ -73,7 +73,8 @@ pub fn rank_with_total<Id: Copy>(items: [Item<Id, Int>], places: Size, total: In
   pool = checked_pool(items, total)
   reachable = items.map(item => Item { ..item, high: reach(item, pool) })
   prove identical(reachable, within_reach(items, total))
-  ranking_of(reachable, pooled_ranges(items, pool), places, :highest)
+  idle = find_idle(reachable, Bounds.of(reachable, :highest), :highest)
+  ranking_of(reachable, pooled_ranges(items, pool), idle, places, :highest)
 }
 
 // The least that this item's low bound has to rise by, to make it certainly in, if the total and

@@ -29,6 +29,23 @@ spec fn are_tie_breaks<Id, Score: Ordered>(
   }
 }
 
+// Whether the bounds put the item at `first` before that at `second`.
+spec fn goes_by_bounds<Id, Score: Ordered>(
+  items: [Item<Id, Score>],
+  standings: [Standing<Id>],
+  first: Int,
+  second: Int,
+  places: Int,
+  winner: Winner,
+) -> Bool {
+  opaque
+  0 <= first < standings.size
+    and 0 <= second < standings.size
+    and standings[first].index < items.size
+    and standings[second].index < items.size
+    and wins_by_bounds(items, standings[first], standings[second], places, winner)
+}
+
 // Whether these are in the order that their items were given, and free of NaN.
 spec fn are_ready_to_sort<Score: Ordered>(marks: [Mark<Score>]) -> Bool {
   marks.strictly_sorted((a, b) => a.index < b.index) and have_no_nan(marks)
@@ -125,28 +142,34 @@ proof fn marks_break_tie<Id, Score: Ordered>(
     mark_beats(first, second, :lowest)
   }
 
-  claim wins_tie(items, a, b, places, winner)
+  claim goes_by_bounds(items, standings, first.index, second.index, places, winner)
 }
 
-// Whether these are the bounds that break ties for the items that lean one way, in the order given.
+// Whether these are the bounds that break ties for the items that lean one way, and are
+// idle or else aren't, in the order given.
 spec fn are_marks_of<Id, Score: Ordered>(
   marks: [Mark<Score>],
   items: [Item<Id, Score>],
   standings: [Standing<Id>],
+  idle: [Bool],
   places: Int,
   winner: Winner,
+  are_idle: Bool,
   lean_out: Bool,
 ) -> Bool {
-  require standings.size <= items.size
+  require standings.size <= items.size, idle.size == items.size
 
   marks.strictly_sorted((a, b) => a.index < b.index)
     and (every mark in marks {
       0 <= mark.index < standings.size
+        and idle[mark.index] == are_idle
         and leans_out(standings[mark.index], places) == lean_out
         and identical(mark.score, tie_score(items[mark.index], lean_out, winner))
     })
     and every index, standing in standings {
-      if standing.is_worth_measuring() and leans_out(standing, places) == lean_out {
+      if standing.is_worth_measuring()
+          and idle[index] == are_idle
+          and leans_out(standing, places) == lean_out {
         any mark in marks { mark.index == index }
       }
     }

@@ -37,12 +37,14 @@ test "an idle item comes last when the lowest score wins" {
 
 test "an item is idle if it would lose the tie at its best bound" {
   expect advice([(70, 70), (0, 100), (49, 70)], places: 2) == "BC"
-  expect advice([(49, 70), (0, 100), (70, 70)], places: 2) == "AB"
+  expect advice([(49, 70), (0, 100), (70, 70)], places: 2) == "BA"
+  expect advice([(30, 30), (0, 100), (30, 51)], places: 2, winner: :lowest) == "BC"
 }
 
 test "an item is idle if it would win every tie at its worst bound" {
   expect advice([(0, 5), (0, 9), (0, 7)], places: 2) == "BCA"
   expect advice([(0, 9), (0, 5), (0, 7)], places: 2) == "ABC"
+  expect advice([(5, 9), (0, 9), (3, 9)], places: 2, winner: :lowest) == "BCA"
 }
 
 test "an idle item stays ahead of one that is nearer to a verdict" {

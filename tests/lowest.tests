@@ -102,5 +102,5 @@ test "when the lowest wins, a tie still goes to the item that is listed first" {
 
 test "when the lowest wins, equal bounds are still advised in the order given" {
   expect letters(ranked([(0, 5), (0, 9), (0, 7)], places: 1).worth_measuring()) == "ABC"
-  expect letters(ranked([(5, 9), (0, 9), (3, 9)], places: 2).worth_measuring()) == "ABC"
+  expect letters(ranked([(0, 9), (5, 9), (3, 9)], places: 2).worth_measuring()) == "ABC"
 }
