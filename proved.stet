@@ -463,6 +463,7 @@ pub fn use_with_compound_scores(places: Size, winner: Winner) {
   _ = read_advice<[F64; 3]>([], places, winner)
   _ = read_advice<List<Text>>([], places, winner)
   _ = read_advice<List<F64>>([], places, winner)
+  _ = read_advice<List<List<F64>>>([], places, winner)
   _ = read_advice<(Int, List<(Int, Int)>)>([], places, winner)
   _ = read_advice<Season>([], places, winner)
 }

@@ -55,7 +55,7 @@ proof fn counting_gives_range<Id, Score: Ordered>(
     1 + bounds.sorted_bests.marks.count(mark => is_ahead(mark, own_worst, winner)) - itself
   claim is_range_of(items, index, best, worst, winner)
 
-  prove not is_ahead(own_worst, own_best, winner)
+  worst_is_not_ahead(own_best, own_worst, winner)
   counting_gives_rank(
     best_case_for(items, index, winner),
     bounds.worsts,
@@ -72,6 +72,13 @@ proof fn counting_gives_range<Id, Score: Ordered>(
     own_worst,
     winner,
   )
+}
+
+proof fn worst_is_not_ahead<Score: Ordered>(best: Mark<Score>, worst: Mark<Score>, winner: Winner) {
+  require best.index == worst.index, is_as_good(best.score, worst.score, winner)
+  claim not is_ahead(worst, best, winner)
+
+  still_beats(worst.score, best.score, best.index, best.score, best.score, best.index, winner)
 }
 
 spec fn says_who_is_idle<Id, Score: Ordered>(
