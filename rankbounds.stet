@@ -14,7 +14,7 @@ part meaning
 part lemmas
 part proofs/advice
 part proofs/bounds
-part proofs/totals
+part proofs/leaning, proofs/totals
 part proofs/worst
 
 must not panic
@@ -141,6 +141,11 @@ pub fn rank<Id: Copy, Score: Ordered + Copy>(
     are_tie_breaks(result.tie_breaks, items, result.standings, places, winner)
   }
 
+  // Idle or not, items that lean the same way go by their bounds. With one place, that's all items.
+  claim if succeeds {
+    keep_to_bounds(result.tie_breaks, items, result.standings, places, winner)
+  }
+
   if items.find_where(item => not item.has_valid_bounds()) is some(index) {
     fail InvalidBounds { index }
   }
@@ -162,6 +167,9 @@ pub fn rank<Id: Copy, Score: Ordered + Copy>(
   } by {
     cases_are_extremes(items, scores, winner)
   }
+
+  proof true_ranges_follow_bounds(items, ranking.standings, winner)
+  proof ties_keep_to_bounds(ranking.tie_breaks, items, ranking.standings, places, winner)
 
   ranking
 }

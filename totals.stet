@@ -70,11 +70,31 @@ pub fn rank_with_total<Id: Copy>(items: [Item<Id, Int>], places: Size, total: In
     )
   }
 
+  // Idle or not, items that lean the same way go by their bounds. With one place, that's all items.
+  claim if succeeds {
+    keep_to_bounds(
+      result.tie_breaks,
+      within_reach(items, total),
+      result.standings,
+      places,
+      :highest,
+    )
+  }
+
   pool = checked_pool(items, total)
   reachable = items.map(item => Item { ..item, high: reach(item, pool) })
   prove identical(reachable, within_reach(items, total))
   idle = find_idle(reachable, Bounds.of(reachable, :highest), :highest)
-  ranking_of(reachable, pooled_ranges(items, pool), idle, places, :highest)
+  ranking = ranking_of(reachable, pooled_ranges(items, pool), idle, places, :highest)
+  proof pooled_ranges_follow_bounds(items, total, ranking.standings)
+  proof ties_keep_to_bounds(
+    ranking.tie_breaks,
+    within_reach(items, total),
+    ranking.standings,
+    places,
+    :highest,
+  )
+  ranking
 }
 
 // The least that this item's low bound has to rise by, to make it certainly in, if the total and

@@ -48,3 +48,21 @@ fn main() {
   Console.print("{advise(items) == [wide]}")  // true
 }
 END
+
+# With one place, being idle changes no item's turn, so the highest still provably goes first.
+release_and_run <<'END'
+import local/rankbounds { Item, Standing, rank }
+
+fn advise(items: [Item<Int, Int>]) -> List<Standing<Int>> {
+  claim if succeeds and result.size > 1 {
+    items[result[0].index].high >= items[result[1].index].high
+  }
+
+  rank(items, places: 1).worth_measuring()
+}
+
+fn main() {
+  items = [Item { id: 1, low: 4, high: 6 }, Item { id: 2, low: 0, high: 9 }]
+  Console.print("{advise(items).map(it => it.id)}")  // [2, 1]
+}
+END
