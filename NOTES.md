@@ -1,13 +1,7 @@
 # Notes
 
 ## Open questions about the spec
-- **When the lowest score wins, who takes a tie?** The ticket "Let the lowest score win" asks for the
-  table upside down: of n items, ranks b to w become n + 1 - w to n + 1 - b. That would give a tie to
-  the item listed last, against rule 5, which the ticket doesn't name. So rule 5 is kept: if A and
-  then B both score exactly 5, A ranks 1 whichever score wins, where the formula would put B first.
-  That is also what negating the bounds gives. The two only differ where one item's low bound equals
-  another's high bound, which none of the ticket's cases has. If the item listed last should win,
-  rule 5 and SPEC.md's one rule for ties have to change.
+None.
 
 ## Rules that must always hold
 Rules 1 to 8 hold whether the highest or the lowest score wins.
@@ -44,19 +38,24 @@ Rules 1 to 8 hold whether the highest or the lowest score wins.
     enough, the answer is none.
 13. With a total, the first item with crossed bounds or a negative low bound is refused. If there is
     none, a total below the sum of the low bounds is. No sum overflows, however large the numbers.
+14. An importer that can be released stays so, unedited, also if it makes a claim about the ranges,
+    or about the advice through the package's definitions.
 
 ## The owner's decisions
 - Ties go by the order of the list, and not by id. Keeping the items in the same order from call to
-  call is the caller's job.
+  call is the caller's job. So is giving a total that isn't too low.
+- A tie goes to the item listed first, whichever score wins.
 - A higher score is better, unless `rank` is told that the lowest wins. The low bound is still the
   smaller one then, rank 1 is still the winner, and the same items and types of score are accepted.
   It takes about as long. A total, and the votes to clinch, are for higher scores only.
-- Ties aside, letting the lowest score win turns the table upside down. Of n items, one that ranked
-  from b to w ranks from n + 1 - w to n + 1 - b, and the tiers come in the opposite order.
+- Letting the lowest score win turns the table upside down only ties aside. Of n items, one that
+  ranked from b to w ranks from n + 1 - w to n + 1 - b, and the tiers come in the opposite order.
 - `rank` takes each score to be free of the others. A shared pool of votes needs `rank_with_total`.
 - It's acceptable that an importer's pattern for a Ranking has to end with `..`.
 - With a total, ranking 100,000 items takes two seconds at most, and so does finding one item's
   votes to clinch.
+- The votes to clinch stay one item to a call, though asking for every item's takes time that grows
+  with the square of their number.
 - The order of the advice is a rule of thumb. It only compares bounds, so it works for scores that
   can't be subtracted. Any figure for what it saves must come from something here that can be run
   again.

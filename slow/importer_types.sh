@@ -100,3 +100,29 @@ fn main() {
   Console.print(summary(tally(1), tally(2), tally(3)))  // false [2, 3] [[2, 3, 1]] [3]
 }
 END
+
+# A claim about the ranges does need that proof. The README's way round is to rank by a flat key.
+release_and_run <<'END'
+import local/rankbounds { Item, Ranking, rank }
+
+data Tally { total: Int, parts: List<Tally> = [] }
+
+fn key(tally: Tally) -> (Int, List<Int>) { (tally.total, tally.parts.map(part => part.total)) }
+
+fn rank_tallies(items: [Item<Int, Tally>]) -> Ranking<Int> {
+  claim if succeeds {
+    every it in result.standings { it.best <= it.worst }
+  }
+
+  rank(items.map(it => Item { id: it.id, low: key(it.low), high: key(it.high) }), places: 1)
+}
+
+fn main() {
+  ranking = rank_tallies([
+    Item { id: 1, low: Tally { total: 1 }, high: Tally { total: 2 } },
+    Item { id: 2, low: Tally { total: 2, parts: [Tally { total: 1 }] }, high: Tally { total: 3 } },
+  ])
+
+  Console.print("{ranking.standings.map(it => it.best)}")  // [2, 1]
+}
+END
