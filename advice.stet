@@ -21,10 +21,6 @@ fn tie_breaks_of<Id, Score: Ordered + Copy>(
   in_order = order_by_bounds(items, standings, idle, places, winner, are_idle: false)
     + order_by_bounds(items, standings, idle, places, winner, are_idle: true)
 
-  prove every index, standing in standings {
-    if standing.is_worth_measuring() { in_order.has(index) }
-  }
-
   prove if are_standings_of(standings, items) and says_who_is_idle(idle, items, winner) {
     every later in 0..in_order.size {
       every earlier in 0..later {

@@ -45,6 +45,7 @@ fn rank_ranges<Id, Score: Ordered + Copy>(
 
   var ranges = List<(Size, Size)>()
   for index in 0..items.size {
+    // The opaque term keeps the scores out of the loop's proof.
     invariant if bounds.are_of(items, winner) {
       every done, (best, worst) in ranges { is_range_of(items, done, best, worst, winner) }
     }
@@ -86,8 +87,6 @@ fn find_idle<Id, Score: Ordered + Copy>(
     if is_ahead(bests[at], bounds.worsts[above], winner) { idle[above] = false }
 
     below = worsts[at].index
-    proof marks_are_in_line(bests[at], bests[at], bounds.worsts[above], winner)
-    proof marks_are_in_line(bests[at], bounds.bests[below], worsts[at - 1], winner)
     if is_ahead(bounds.bests[below], worsts[at - 1], winner) { idle[below] = false }
   }
 

@@ -73,7 +73,7 @@ pub fn SortedMarks.count_ahead_of<Score: Ordered>(self, mark: Mark<Score>) -> Si
   }
 }
 
-// The laws of the order, which lemmas.stet gives the reason for citing one case at a time.
+// The laws of the order. The top of lemmas.stet says why they have a lemma.
 proof fn marks_are_ordered<Score: Ordered>(
   a: Mark<Score>,
   b: Mark<Score>,
@@ -90,12 +90,14 @@ proof fn marks_can_be_sorted<Score: Ordered>(marks: [Mark<Score>], winner: Winne
   claim if every mark in marks { mark.score == mark.score } {
     is_strict_weak_order(marks, (a, b) => is_ahead(a, b, winner))
   } by {
+    // No two marks are each ahead of the other.
     prove every a in marks {
       every b in marks { not (is_ahead(a, b, winner) and is_ahead(b, a, winner)) }
     } by {
       marks_are_ordered(a, b, b, winner)
     }
 
+    // If one is ahead of another, any third is behind the first or ahead of the second.
     prove every a in marks {
       every b in marks {
         every c in marks {

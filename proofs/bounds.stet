@@ -77,8 +77,6 @@ proof fn counting_gives_range<Id, Score: Ordered>(
 proof fn worst_is_not_ahead<Score: Ordered>(best: Mark<Score>, worst: Mark<Score>, winner: Winner) {
   require best.index == worst.index, is_as_good(best.score, worst.score, winner)
   claim not is_ahead(worst, best, winner)
-
-  still_beats(worst.score, best.score, best.index, best.score, best.score, best.index, winner)
 }
 
 spec fn says_who_is_idle<Id, Score: Ordered>(
@@ -112,8 +110,10 @@ proof fn neighbors_show_idle<Id, Score: Ordered>(
 
   idle_surrounds_nothing(items, bounds, index, winner)
   sorted_is_strict(bounds.sorted_bests, bounds.bests, winner)
-  sorted_is_strict(bounds.sorted_worsts, bounds.worsts, winner)
   next_is_nearest(bounds.sorted_bests.marks, bounds.bests, index, bounds.worsts[index], winner)
+
+  // The worst bounds go the same way, from the other end.
+  sorted_is_strict(bounds.sorted_worsts, bounds.worsts, winner)
   previous_is_nearest(bounds.sorted_worsts.marks, bounds.worsts, index, bounds.bests[index], winner)
 }
 
@@ -169,7 +169,6 @@ proof fn marks_are_in_line<Score: Ordered>(
   c: Mark<Score>,
   winner: Winner,
 ) {
-  claim mark_beats(b, c, winner) == is_ahead(b, c, winner)
   claim not is_between(a, b, a, winner) and not is_between(b, c, b, winner)
   claim if is_between(a, b, c, winner) { mark_beats(a, c, winner) }
   claim if b.index != c.index and b.score == b.score and c.score == c.score {
@@ -201,10 +200,12 @@ proof fn sorted_is_strict<Score: Ordered>(
   require is_sorted_from(sorted, marks, winner), every index, mark in marks { mark.index == index }
   claim is_order_of(sorted.marks, marks, winner)
 
+  // No item is there twice.
   prove every later in 0..marks.size {
     every earlier in 0..later { sorted.marks[earlier].index != sorted.marks[later].index }
   }
 
+  // So no two marks tie.
   prove every later in 0..marks.size {
     every earlier in 0..later {
       mark_beats(sorted.marks[earlier], sorted.marks[later], winner)

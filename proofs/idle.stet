@@ -159,7 +159,6 @@ proof fn idle_has_wider_range<Score: Ordered>(
 
   own = standings[index]
   (first, second) = (best_case_for(items, index, winner), worst_case_for(items, index, winner))
-  prove is_outcome(items, first) and is_outcome(items, second)
   idle_has_wider_rival(items, first, second, index, winner)
   prove every other, standing in standings {
     if is_wider_rival(items, first, second, index, other, winner) {
@@ -193,8 +192,6 @@ proof fn idle_has_wider_range_with_total(
   claim has_wider_range(reachable, standings, standings[index], :highest)
 
   own = standings[index]
-  unfold is_best_rank(items, total, index, own.best)
-  unfold is_worst_rank(items, total, index, own.worst)
   prove every first: List<Int> {
     every second: List<Int> {
       if is_ending(items, total, first)
@@ -235,10 +232,6 @@ proof fn endings_bound_range(
   spec at_low = scores.with_item_at(index, items[index].low)
   claim best <= rank_of(at_reach, index) and rank_of(at_low, index) <= worst
 
-  prove identical(
-    at_reach,
-    items.map(item => item.low).with_item_at(index, reach_of(items, total, index)),
-  )
   prove is_ending(items, total, at_reach) and is_ending(items, total, at_low)
 }
 
@@ -340,6 +333,5 @@ proof fn passing_lowers_rank<Score: Ordered>(
     }
   }
 
-  rank_counts_those_ahead(first, index, winner)
   rank_counts_those_ahead(second, index, winner)
 }

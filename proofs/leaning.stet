@@ -161,12 +161,11 @@ proof fn fewer_are_ahead<Score: Ordered>(scores: [Score], a: Int, b: Int, winner
   claim range_list(0, scores.size).count(other => beats(scores[other], other, scores[a], a, winner))
     < range_list(0, scores.size).count(other => beats(scores[other], other, scores[b], b, winner))
 
-  beating_carries_over(scores[a], a, scores[a], a, scores[a], a, winner)
-
   // Whoever beats the first item beats the second.
   prove every other, score in scores {
     if beats(score, other, scores[a], a, winner) { beats(score, other, scores[b], b, winner) }
   } by {
+    // Citing this law spares the prover from taking the scores apart.
     beating_carries_over(score, other, scores[a], a, scores[b], b, winner)
   }
 
@@ -187,7 +186,6 @@ proof fn beating_carries_over<Score: Ordered>(
   k: Int,
   winner: Winner,
 ) {
-  claim not beats(a, i, a, i, winner)
   claim if beats(a, i, b, j, winner) and beats(b, j, c, k, winner) { beats(a, i, c, k, winner) }
 }
 
@@ -205,8 +203,7 @@ proof fn true_ranges_follow_bounds<Id, Score: Ordered>(
       if is_wholly_ahead(items, i, j, winner) { a.best < b.best and a.worst < b.worst }
     }
   } by {
-    unfold is_range_of(items, i, a.best, a.worst, winner)
-    unfold is_range_of(items, j, b.best, b.worst, winner)
+    // The first item is ahead in the second's best case, and in its own worst one.
     cases_are_extremes(items, best_case_for(items, j, winner), winner)
     cases_are_extremes(items, worst_case_for(items, i, winner), winner)
     wholly_ahead_ranks_higher(items, best_case_for(items, j, winner), i, j, winner)
@@ -238,10 +235,5 @@ proof fn pooled_ranges_follow_bounds<Id>(
       endings_are_within_reach(items, total, scores)
       wholly_ahead_ranks_higher(reachable, scores, i, j, :highest)
     }
-
-    unfold is_best_rank(items, total, i, a.best)
-    unfold is_best_rank(items, total, j, b.best)
-    unfold is_worst_rank(items, total, i, a.worst)
-    unfold is_worst_rank(items, total, j, b.worst)
   }
 }
