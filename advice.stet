@@ -183,5 +183,7 @@ fn sort_by_score<Score: Ordered + Copy>(edit marks: List<Mark<Score>>) {
   claim is_permutation(marks, old marks)
   claim if have_no_nan(old marks) { is_stable_sort(marks, old marks) }
 
+  // With a nested score, the search doesn't find these laws of the order in time.
+  proof if have_no_nan(marks) { scores_can_be_sorted(marks) }
   marks.sort_by(mark => mark.score)
 }

@@ -73,6 +73,11 @@ spec fn is_stable_sort<Score: Ordered>(marks: [Mark<Score>], original: [Mark<Sco
     and keeps_ties(marks, original, (a, b) => a.score < b.score)
 }
 
+proof fn scores_can_be_sorted<Score: Ordered>(marks: [Mark<Score>]) {
+  require have_no_nan(marks)
+  claim is_strict_weak_order(marks, (a, b) => a.score < b.score)
+}
+
 // Sorting marks that are in the order given puts the lowest first. Sorting them from the opposite
 // order puts the highest last.
 proof fn ties_are_kept<Score: Ordered>(marks: [Mark<Score>], original: [Mark<Score>]) {
