@@ -112,6 +112,27 @@ proof fn still_beats<Score: Ordered>(
   }
 
   claim not beats(a, i, a, i, winner)
+
+  // The order carries over from `better_a` to `b`, and then to `worse_b`.
+  order_carries_over(better_a, a, b, winner)
+  order_carries_over(better_a, b, worse_b, winner)
+}
+
+proof fn order_carries_over<Score: Ordered>(a: Score, b: Score, c: Score, winner: Winner) {
+  claim is_as_good(a, b, winner) == (is_better(a, b, winner) or a == b)
+  claim is_as_good(b, c, winner) == (is_better(b, c, winner) or b == c)
+  claim if is_better(a, b, winner) and is_better(b, c, winner) { is_better(a, c, winner) }
+  claim if is_better(a, b, winner) and b == c { is_better(a, c, winner) }
+  claim if a == b and is_better(b, c, winner) { is_better(a, c, winner) }
+  claim if a == b and b == c { a == c }
+}
+
+// Of two scores that are free of NaN, just one is better, or else they're equal.
+proof fn order_is_total<Score: Ordered>(a: Score, b: Score, winner: Winner) {
+  claim (a == b) == (b == a)
+  claim not (is_better(a, b, winner) and is_better(b, a, winner))
+  claim if a == b { not is_better(a, b, winner) and not is_better(b, a, winner) }
+  claim if a == a and b == b { is_better(a, b, winner) or a == b or is_better(b, a, winner) }
 }
 
 // How many of the ranks in `from..to` are on each side of the cut-off.

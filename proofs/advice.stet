@@ -114,6 +114,9 @@ proof fn tie_is_kept<Score: Ordered>(
 
   unfold is_stable_sort(marks, original)
   tied_items_kept_order(marks, original, earlier, later, (x, y) => x.score < y.score)
+
+  // Scores that aren't in rising order are equal, so they kept their places.
+  order_is_total(a.score, b.score, :lowest)
   prove a.score < b.score or (a.score == b.score and appears_before(original, a, b))
 }
 

@@ -174,6 +174,11 @@ proof fn marks_are_in_line<Score: Ordered>(
   claim if b.index != c.index and b.score == b.score and c.score == c.score {
     mark_beats(b, c, winner) or mark_beats(c, b, winner)
   }
+
+  // These follow from the same laws for the scores.
+  order_is_total(a.score, b.score, winner)
+  order_is_total(b.score, c.score, winner)
+  order_carries_over(a.score, b.score, c.score, winner)
 }
 
 // Whether the sorted marks are just these, and each beats all that come after it.

@@ -14,5 +14,6 @@ for winner in '' ', winner: :lowest'; do
   release_range_claim '[Int; 3]' '[1, 2, 3]' '[2, 2, 2]' "$winner"
   release_range_claim 'List<F64>' '[1.0, 2.0]' '[2.0]' "$winner"
   release_range_claim '[F64; 3]' '[1.0, 2.0, 3.0]' '[2.0, 2.0, 2.0]' "$winner"
+  release_range_claim 'List<[F64; 3]>' '[]' '[[1.0, 2.0, 3.0]]' "$winner"
   release_range_claim 'List<List<F64>>' '[[1.0]]' '[[2.0]]' "$winner"
 done
