@@ -89,7 +89,7 @@ test "when the lowest wins, no items give an empty, decided ranking" {
   expect ranking.tiers().is_empty() and ranking.worth_measuring().is_empty()
 }
 
-// Turning the table upside down would give these ties to the item listed last. See NOTES.md.
+// Turning the table upside down would give these ties to the item listed last.
 test "when the lowest wins, a tie still goes to the item that is listed first" {
   tied = ranked([(5, 5), (5, 5), (5, 5)], places: 1)
   expect ranges(tied) == [(1, 1), (2, 2), (3, 3)]
