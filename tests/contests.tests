@@ -1,46 +1,13 @@
-// Compares the package with a model that plays out every way the scores could end.
+// Compares `rank` with the model, and checks its laws on generated contests.
 
 import random
-import rankbounds { Item, Ranking, Verdict, Winner, rank }
+import rankbounds { Item, Winner, rank }
 
-// With so few scores, most contests have ties.
-pub type Score = Int where 0 <= it <= 4
-pub type Pairs = List<(Score, Score)> where it.size <= 6
-pub type Contest = List<Item<Int, Int>>
-
-// Each item's id is its index.
-pub fn contest_of(pairs: [(Score, Score)]) -> Contest {
-  List.filled_by(pairs.size, id => {
-    (a, b) = pairs[id]
-    Item<Int, Int> { id, low: min(a, b), high: max(a, b) }
-  })
-}
-
-// Every list that has one choice from each of the options.
-pub fn combinations<T: Copy + Owned>(options: [List<T>]) -> List<List<T>> {
-  var lists: List<List<T>> = [[]]
-  for choices in options {
-    lists = lists.flat_map(list => choices.map(choice => list + [choice]))
-  }
-
-  lists
-}
-
-// The less that a score lags, the further ahead it finishes.
-fn lag(score: Int, winner: Winner) -> Int {
-  if winner == :lowest { score } else { -score }
-}
-
-// The sort is stable, so tied items stay in the order that they were listed.
-pub fn ranks_of(scores: [Int], winner: Winner = :highest) -> List<Int> {
-  order = List.filled_by(scores.size, index => index).sorted_by(index => lag(scores[index], winner))
-  var ranks = List.filled(scores.size, 0)
-  for at, index in order { ranks[index] = at + 1 }
-  ranks
-}
-
-pub fn possible_scores(item: Item<Int, Int>) -> List<Int> {
-  List.filled_by(item.high - item.low + 1, step => item.low + step)
+import ./support/examples { ranges }
+import ./support/model {
+  Contest, Pairs, Score, check_advice, check_ranges, check_tiers, check_verdicts, combinations,
+  contest_of, expect_tiers, is_idle, lag, large_contest, measurements, possible_scores, ranks_of,
+  small_contests,
 }
 
 // The items' ranks, for each way that the contest could end.
@@ -48,105 +15,10 @@ fn endings(items: Contest, winner: Winner) -> List<List<Int>> {
   combinations(items.map(possible_scores)).map(scores => ranks_of(scores, winner))
 }
 
-pub fn check_ranges(items: Contest, ranking: Ranking<Int>, all_ranks: [List<Int>]) {
-  standings = ranking.standings
-  expect standings.size == items.size
-  for index, standing in standings {
-    reached = all_ranks.map(ranks => ranks[index])
-    expect standing.id == index and standing.index == index
-    expect standing.best == reached.min() and standing.worst == reached.max()
-  }
-}
-
-pub fn check_verdicts(items: Contest, ranking: Ranking<Int>, places: Size, all_ranks: [List<Int>]) {
-  expected = items.map(item => {
-    times_in = all_ranks.count(ranks => ranks[item.id] <= places)
-    if times_in == all_ranks.size {
-      Verdict.certainly_in
-    } else if times_in == 0 {
-      :certainly_out
-    } else {
-      :undecided
-    }
-  })
-
-  expect ranking.standings.map(standing => standing.verdict) == expected
-  expect ranking.is_decided() == not expected.has(:undecided)
-  for verdict in Verdict.all {
-    expect ranking.with_verdict(verdict).map(standing => standing.id)
-      == items.map(item => item.id).filter(id => expected[id] == verdict)
-  }
-}
-
-// A tier ends at each place down to which every ending has the same items.
-pub fn check_tiers(items: Contest, ranking: Ranking<Int>, all_ranks: [List<Int>]) {
-  var expected = List<List<Int>>(), start = 0
-  for end in 1..=items.size {
-    tops = all_ranks.map(ranks => ranks.map(place => place <= end))
-    if tops.all(top => top == tops[0]) {
-      expected.push(items.map(item => item.id).filter(id => start < all_ranks[0][id] <= end))
-      start = end
-    }
-  }
-
-  expect_tiers(ranking, expected)
-}
-
-fn expect_tiers(ranking: Ranking<Int>, expected: [List<Int>]) {
-  tiers = ranking.tiers()
-  expect tiers.map(tier => tier.map(standing => standing.id).sorted()) == expected
-  expect tiers.all(tier => tier.map(standing => (standing.best, standing.index)).is_sorted())
-}
-
-// Whether an item is on the same side of each bound of the others, at both of its own.
-fn is_idle(items: Contest, own: Item<Int, Int>, winner: Winner) -> Bool {
-  items.all(
-    rival => rival.id == own.id or [rival.low, rival.high].all(bound => {
-      key = (lag(bound, winner), rival.id)
-      ((lag(own.low, winner), own.id) < key) == ((lag(own.high, winner), own.id) < key)
-    })
-  )
-}
-
-// To get a verdict, a range has to lose all its ranks on one side of the cut-off.
-pub fn check_advice(
-  items: Contest,
-  ranking: Ranking<Int>,
-  places: Size,
-  winner: Winner = :highest,
-) {
-  var expected = List<(Int, Bool, (Int, Int), Int)>()
-  for id, standing in ranking.standings {
-    var inside = 0, outside = 0
-    for place in standing.best..=standing.worst {
-      if place <= places { inside += 1 } else { outside += 1 }
-    }
-
-    if inside > 0 and outside > 0 and items[id].low < items[id].high {
-      tie_break = match winner {
-        :highest => if inside <= outside { (0, -items[id].high) } else { (1, items[id].low) }
-        :lowest => if inside <= outside { (0, items[id].low) } else { (1, -items[id].high) }
-      }
-
-      expected.push((-min(inside, outside), is_idle(items, items[id], winner), tie_break, id))
-    }
-  }
-
-  expect ranking.worth_measuring().map(standing => standing.id)
-    == expected.sorted().map(((_, _, _, id)) => id)
-  if ranking.worth_measuring().first() is some(first) {
-    expect not is_idle(items, items[first.index], winner)
-  }
-}
-
-fn ranges_of(items: Contest, winner: Winner) -> List<(Size, Size)> {
-  rank(items, 1, winner).standings.map(it => (it.best, it.worst))
-}
-
 // Whether measuring this item alone can change any range.
 fn can_change_a_range(items: Contest, id: Int, winner: Winner) -> Bool {
-  before = ranges_of(items, winner)
-  measurements(items, it => it == id).any(measured => ranges_of(measured, winner) != before)
+  before = ranges(rank(items, 1, winner))
+  measurements(items, it => it == id).any(measured => ranges(rank(measured, 1, winner)) != before)
 }
 
 fn check_measuring(items: Contest, places: Size, winner: Winner) {
@@ -168,17 +40,6 @@ fn check_measuring(items: Contest, places: Size, winner: Winner) {
   }
 }
 
-// Every way to make the chosen items exact, at their bounds or between them.
-pub fn measurements(items: Contest, is_chosen: fn(Int) -> Bool) -> List<Contest> {
-  combinations(items.map(item => {
-    if is_chosen(item.id) {
-      possible_scores(item).map(score => Item { id: item.id, low: score, high: score })
-    } else {
-      [item]
-    }
-  }))
-}
-
 fn check_contest(items: Contest, winner: Winner) {
   all_ranks = endings(items, winner)
   check_ranges(items, rank(items, 1, winner), all_ranks)
@@ -196,26 +57,12 @@ fn check_contest(items: Contest, winner: Winner) {
 }
 
 test "every contest of up to four items and three scores agrees with the model" {
-  bounds: List<(Score, Score)> = [(0, 0), (0, 1), (0, 2), (1, 1), (1, 2), (2, 2)]
   winner = each(Winner.all)
-  for pairs in combinations(List.filled(each(0..=4), bounds)) {
-    check_contest(contest_of(pairs), winner)
-  }
+  for items in small_contests(each(0..=4)) { check_contest(items, winner) }
 }
 
 test "a generated contest agrees with the model" (pairs: Pairs) {
   for winner in Winner.all { check_contest(contest_of(pairs), winner) }
-}
-
-// Up to 100 items, which is too many to play out. The seed also chooses how often they tie, and how
-// far they overlap.
-pub fn large_contest(edit rng: random.Rng) -> Contest {
-  spread = 2 << rng.below(10)
-  width = 2 << rng.below(8)
-  List.filled_by(1 + rng.below(100), id => {
-    low = rng.below(spread)
-    Item<Int, Int> { id, low, high: low + rng.below(width) }
-  })
 }
 
 test "a large contest's advice is in order" (seed: u64) {
@@ -284,7 +131,7 @@ test "ties aside, letting the lowest win turns the table upside down" (seed: u64
   items = large_contest(edit rng)
     .map(item => Item { ..item, low: item.low * 100 + item.id, high: item.high * 100 + item.id })
   (upright, flipped) = (rank(items, 1), rank(items, 1, winner: :lowest))
-  expect flipped.standings.map(it => (Int(it.best), Int(it.worst)))
+  expect ranges(flipped)
     == upright.standings.map(it => (items.size + 1 - it.worst, items.size + 1 - it.best))
   expect_tiers(flipped, upright.tiers().reversed().map(tier => tier.map(it => it.id).sorted()))
 }

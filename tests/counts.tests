@@ -1,11 +1,13 @@
-// Compares ranking with a total with a model that plays out every possible ending.
+// Compares `rank_with_total` and `votes_to_clinch` with the model, and checks their laws on
+// generated counts.
 
 import random
 import rankbounds { InvalidCount, InvalidTotal, Item, rank, rank_with_total, votes_to_clinch }
 
-import ./model {
+import ./support/examples { ranges }
+import ./support/model {
   Contest, Pairs, Score, check_advice, check_ranges, check_tiers, check_verdicts, combinations,
-  contest_of, large_contest, measurements, possible_scores, ranks_of,
+  contest_of, large_contest, measurements, possible_scores, ranks_of, small_contests,
 }
 
 type Pool = Int where 0 <= it <= 9
@@ -64,9 +66,7 @@ fn check_count(items: Contest, total: Int) {
 }
 
 test "every count of up to four items and three scores agrees with the model" {
-  bounds: List<(Score, Score)> = [(0, 0), (0, 1), (0, 2), (1, 1), (1, 2), (2, 2)]
-  for pairs in combinations(List.filled(each(0..=4), bounds)) {
-    items = contest_of(pairs)
+  for items in small_contests(each(0..=4)) {
     for total in counted(items)..=items.sum(item => item.high) { check_count(items, total) }
   }
 }
@@ -151,8 +151,7 @@ fn is_in_with(take items: Contest, places: Size, total: Int, id: Int, votes: Int
 fn check_large_count(items: Contest, total: Int, edit rng: random.Rng) {
   places = rng.below(items.size + 1)
   ranking = rank_with_total(items, places, total)
-  expect ranking.standings.map(it => (Int(it.best), Int(it.worst)))
-    == items.map(it => plain_range(items, total, it))
+  expect ranges(ranking) == items.map(it => plain_range(items, total, it))
 
   pool = total - counted(items)
   reachable = items.map(item => Item { ..item, high: min(item.high, item.low + pool) })
