@@ -109,6 +109,17 @@ test "an idle item stays ahead of one that is nearer to a verdict" {
   expect advice(ranking) == "BAECD"
 }
 
+test "two idle items keep the usual order between them" {
+  bounds = [(15, 100), (20, 95), (45, 50), (25, 30)]  // C and D are idle.
+  highest = ranked(bounds, places: 2)
+  expect ranges(highest) == [(1, 4), (1, 4), (1, 3), (2, 4)]
+  expect advice(highest) == "ABDC"
+
+  lowest = ranked(bounds, places: 2, winner: :lowest)
+  expect ranges(lowest) == [(1, 4), (1, 4), (2, 4), (1, 3)]
+  expect advice(lowest) == "ABCD"
+}
+
 test "when the lowest wins, those nearer to out go by lowest low, and the rest by highest high" {
   bounds = [(12, 50), (10, 60), (14, 70), (11, 40)]
   expect ranges(ranked(bounds, places: 1, winner: :lowest)) == [(1, 4), (1, 4), (1, 4), (1, 4)]

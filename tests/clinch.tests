@@ -1,12 +1,8 @@
 // Examples of the votes to clinch.
 
-import rankbounds { votes_to_clinch }
+import rankbounds { Item, votes_to_clinch }
 
-import ./support/examples { items_of, no_limit, quintillion }
-
-fn to_clinch(bounds: [(Int, Int)], places: Size, total: Int) -> List<Int?> {
-  List.filled_by(bounds.size, index => votes_to_clinch(items_of(bounds), places, total, index))
-}
+import ./support/examples { items_of, no_limit, quintillion, to_clinch }
 
 test "an item that is certainly in needs no votes, and one that loses ties needs more" {
   expect to_clinch([(40, 50), (34, 44), (34, 44)], 2, 118) == [0, 5, 6]
@@ -26,6 +22,14 @@ test "an undecided item may be unable to clinch by its own votes" {
 test "a smaller pool takes fewer votes to clinch" {
   expect to_clinch([(10, 100), (12, 20)], 1, 120) == [10, none]
   expect to_clinch([(10, 100), (12, 20)], 1, 27) == [4, 2]
+}
+
+test "items that share an id each have their own votes to clinch" {
+  items = items_of([(40, 50), (34, 44), (34, 44)]).map(item => Item { ..item, id: 7 })
+  indexes = [0, 1, 2]
+  expect indexes.map(index => votes_to_clinch(items, 2, 118, index)) == [0, 5, 6]
+  expect indexes.map(index => votes_to_clinch(items, 0, 118, index)) == [none, none, none]
+  expect indexes.map(index => votes_to_clinch(items, 3, 118, index)) == [0, 0, 0]
 }
 
 test "the votes to clinch may be as large as an Int" {

@@ -56,6 +56,18 @@ test "when the lowest wins, a tie still goes to the item that is listed first" {
   expect ranges(ranked([(0.0, 0.0), (-0.0, -0.0)], places: 1, winner: :lowest)) == [(1, 1), (2, 2)]
 }
 
+test "a tie can rule out a rank inside a range" {
+  ranking = ranked([(0, 9), (5, 5), (5, 5)], places: 2)
+  expect ranges(ranking) == [(1, 3), (1, 2), (2, 3)]
+  expect letters(ranking.with_verdict(:certainly_in)) == "B"
+  expect advice(ranking) == "A"
+
+  score: Int = each(0..=9)
+  measured = ranked([(score, score), (5, 5), (5, 5)], places: 2)
+  expect ranges(measured)[0] == if score >= 5 { (1, 1) } else { (3, 3) }
+  expect letters(measured.with_verdict(:certainly_in)) == if score >= 5 { "AB" } else { "BC" }
+}
+
 test "a rival that is listed earlier needs only a tie, and a later one needs a vote more" {
   expect ranges(pooled([(35, 45), (35, 45), (40, 50)], 2, 120)) == [(1, 3), (1, 3), (1, 3)]
   expect ranges(pooled([(35, 45), (40, 50), (35, 45)], 2, 120)) == [(1, 3), (1, 2), (1, 3)]

@@ -23,6 +23,19 @@ test "a score may be a Decimal or a Duration" {
   expect ranges(ranked([(1s, 3s), (2s, 2s)])) == [(1, 2), (1, 2)]
 }
 
+test "a score may be a Bool" {
+  bounds = [(false, true), (true, true), (false, true)]
+  highest = ranked(bounds, places: 1)
+  expect ranges(highest) == [(1, 3), (1, 2), (2, 3)]
+  expect letters(highest.with_verdict(:certainly_out)) == "C"
+  expect advice(highest) == "A"
+
+  lowest = ranked(bounds, places: 1, winner: :lowest)
+  expect ranges(lowest) == [(1, 2), (2, 3), (1, 3)]
+  expect letters(lowest.with_verdict(:certainly_out)) == "B"
+  expect advice(lowest) == "AC"
+}
+
 test "the lowest score wins with a bound that can't be negated" {
   ranking =
     ranked([(0, Int.max_value()), (Int.min_value(), -5), (-7, 3)], places: 1, winner: :lowest)

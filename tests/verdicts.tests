@@ -2,7 +2,7 @@
 
 import rankbounds { rank }
 
-import ./support/examples { advice, items_of, letters, pooled, ranges, ranked }
+import ./support/examples { advice, items_of, letters, pooled, ranges, ranked, to_clinch }
 
 test "items are sorted into in, out and undecided" {
   ranking = ranked([(40, 60), (0, 10), (90, 99), (50, 70)], 2)
@@ -59,6 +59,27 @@ test "votes for one item shrink the pool for the rest" {
   expect letters(ranking.with_verdict(:certainly_in)) == "AB"
   expect letters(ranking.with_verdict(:certainly_out)) == "C"
   expect ranking.tiers().map(letters) == ["AB", "C"]
+}
+
+test "one vote in the total can decide a contest" {
+  bounds = [(40, 50), (35, 45)]
+  expect letters(pooled(bounds, places: 1, total: 80).with_verdict(:certainly_in)) == "A"
+  expect to_clinch(bounds, places: 1, total: 80) == [0, none]
+  expect letters(pooled(bounds, places: 1, total: 81).with_verdict(:undecided)) == "AB"
+  expect to_clinch(bounds, places: 1, total: 81) == [1, 6]
+}
+
+test "votes for an item that is out can settle the others" {
+  bounds = [(40, 50), (35, 45), (0, 10)]
+  before = pooled(bounds, places: 1, total: 85)
+  expect letters(before.with_verdict(:certainly_out)) == "C"
+  expect advice(before) == "AB"
+  expect to_clinch(bounds, places: 1, total: 85) == [3, 8, none]
+
+  after = pooled([(40, 50), (35, 45), (5, 10)], places: 1, total: 85)
+  expect letters(after.with_verdict(:certainly_in)) == "A"
+  expect after.tiers().map(letters) == ["A", "B", "C"]
+  expect advice(after) == ""
 }
 
 test "with an empty pool, every item is exact" {

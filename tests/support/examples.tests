@@ -1,6 +1,6 @@
 // Short ways to write an example's items and its answers.
 
-import rankbounds { Item, Ranking, Standing, Winner, rank, rank_with_total }
+import rankbounds { Item, Ranking, Standing, Winner, rank, rank_with_total, votes_to_clinch }
 
 pub const no_limit = Int.max_value()
 pub const quintillion = 1_000_000_000_000_000_000
@@ -34,3 +34,7 @@ pub fn letters(standings: [Standing<Int>]) -> Text {
 }
 
 pub fn advice(ranking: Ranking<Int>) -> Text { letters(ranking.worth_measuring()) }
+
+pub fn to_clinch(bounds: [(Int, Int)], places: Size, total: Int) -> List<Int?> {
+  List.filled_by(bounds.size, index => votes_to_clinch(items_of(bounds), places, total, index))
+}
