@@ -3,11 +3,11 @@
 // The items take their turns from the highest low bound down. Each is easier to pass than the one
 // before, so the group never has to shrink, and all the turns together take O(n log n) time.
 
-part proofs/chase
+part proofs/code/chase
 
 import ./group { Group, sum_of_gaps }
 import ./marks { Mark, is_ahead, votes_to_pass }
-import ./proofs/costs { add_up_by_index, are_among, are_by_index, cost, times_in, total_cost }
+import ./proofs/code/costs { add_up_by_index, are_among, are_by_index, cost, times_in, total_cost }
 
 // Every mark here is a low bound.
 pub type Chase {

@@ -1,6 +1,10 @@
-// This file is only here for its proofs, and users can't import it.
+// The laws of ranking that take several calls. This file is only here for its proofs, and users
+// can't import it.
 
-part proved_totals, proofs/idle, proofs/places, proofs/tiers
+part proved_totals
+
+// The lemmas that only these laws need. No importer's release has to prove them.
+part proofs/laws/idle, proofs/laws/places, proofs/laws/tiers, proofs/laws/totals
 
 import ./rankbounds {
   Item, Ranking, Standing, Winner, beats, best_case_for, best_score, is_idle, ranks_to_lose,

@@ -6,22 +6,20 @@
 
 pub module
 
-part advice
-part bounds
-part totals
-part worst
+part advice, bounds, totals, worst
+
+// The definitions that the claims are written in.
 part meaning
-part lemmas
-part proofs/advice
-part proofs/bounds
-part proofs/leaning, proofs/totals
-part proofs/worst
+
+// The lemmas that the code's own claims need. An importer's release proves these again.
+part proofs/code/advice, proofs/code/bounds, proofs/code/leaning, proofs/code/ranks
+part proofs/code/totals, proofs/code/worst
 
 must not panic
 
 import ./chase { Chase }
 import ./marks { Mark, SortedMarks, is_ahead, votes_to_pass }
-import ./proofs/costs {
+import ./proofs/code/costs {
   add_up_by_index, are_among, are_by_index, cost, each_is_there_once, times_in, total_cost,
 }
 

@@ -1,4 +1,4 @@
-// Lemmas for the proofs in rankbounds.stet.
+// Lemmas about `rank_for`: how to count a rank, and which way it moves when scores change.
 //
 // An importer's release proves these again for its own type of score, and comparing an array or a
 // list opens into many cases. So a proof about all the items keeps its comparisons behind an opaque

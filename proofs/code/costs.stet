@@ -1,6 +1,6 @@
 // What it costs to get some rivals past an item. The proofs of both ways to a worst rank use this.
 
-import ../marks { Mark, is_ahead }
+import ../../marks { Mark, is_ahead }
 
 pub spec fn cost(rival: Mark<Int>, own: Mark<Int>) -> Int {
   max(own.score - rival.score + Int(own.index < rival.index), 0)
