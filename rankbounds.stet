@@ -9,7 +9,7 @@ pub module
 part advice, bounds, totals, worst
 
 // The definitions that the claims are written in.
-part meaning
+part meaning/ranks, meaning/tiers, meaning/advice, meaning/totals
 
 // The lemmas that the code's own claims need. An importer's release proves these again.
 part proofs/code/advice, proofs/code/bounds, proofs/code/leaning, proofs/code/ranks

@@ -1,0 +1,88 @@
+// What a rank means. The claims are written in the terms of this folder, which share no code with
+// the package, so that one slip can't change both.
+
+part of rankbounds
+
+// Whether the first score finishes ahead of the second, without a tie.
+spec fn is_better<Score: Ordered>(a: Score, b: Score, winner: Winner) -> Bool {
+  if winner == :highest { a > b } else { a < b }
+}
+
+// The tie rule: whether the score `a`, of the item at index `i`, finishes ahead of `b` at `j`.
+internal spec fn beats<Score: Ordered>(a: Score, i: Int, b: Score, j: Int, winner: Winner) -> Bool {
+  opaque
+  is_better(a, b, winner) or (a == b and i < j)
+}
+
+internal spec fn best_score<Id, Score>(item: Item<Id, Score>, winner: Winner) -> Score {
+  if winner == :highest { item.high } else { item.low }
+}
+
+internal spec fn worst_score<Id, Score>(item: Item<Id, Score>, winner: Winner) -> Score {
+  if winner == :highest { item.low } else { item.high }
+}
+
+// The rank that an item gets once all the scores are known, by the tie rule.
+pub spec fn rank_for<Score: Ordered>(scores: [Score], index: Int, winner: Winner) -> Int {
+  require 0 <= index < scores.size
+
+  1 + range_list(0, scores.size).count(
+    other => is_better(scores[other], scores[index], winner)
+      or (scores[other] == scores[index] and other < index)
+  )
+}
+
+// Whether these could be the items' final scores.
+pub spec fn is_outcome<Id, Score: Ordered>(items: [Item<Id, Score>], scores: [Score]) -> Bool {
+  scores.size == items.size
+    and every index, item in items { item.low <= scores[index] <= item.high }
+}
+
+// Whether each item's bounds are in order, and free of NaN.
+pub spec fn bounds_are_valid<Id, Score: Ordered>(items: [Item<Id, Score>]) -> Bool {
+  every item in items {
+    item.low <= item.high and item.low == item.low and item.high == item.high
+  }
+}
+
+// The scores if one item gets its best bound, and the rest their worst ones.
+pub spec fn best_case_for<Id, Score>(
+  items: [Item<Id, Score>],
+  index: Int,
+  winner: Winner,
+) -> [Score] {
+  require 0 <= index < items.size
+
+  items.map(item => worst_score(item, winner)).with_item_at(index, best_score(items[index], winner))
+}
+
+// The scores if one item gets its worst bound, and the rest their best ones.
+pub spec fn worst_case_for<Id, Score>(
+  items: [Item<Id, Score>],
+  index: Int,
+  winner: Winner,
+) -> [Score] {
+  require 0 <= index < items.size
+
+  items.map(item => best_score(item, winner)).with_item_at(index, worst_score(items[index], winner))
+}
+
+// The next three are the twins of the `_for` functions, for when the highest score wins. A spec
+// function can't have a default, and importers' claims use both forms.
+pub spec fn rank_of<Score: Ordered>(scores: [Score], index: Int) -> Int {
+  require 0 <= index < scores.size
+
+  rank_for(scores, index, :highest)
+}
+
+pub spec fn best_case<Id, Score>(items: [Item<Id, Score>], index: Int) -> [Score] {
+  require 0 <= index < items.size
+
+  best_case_for(items, index, :highest)
+}
+
+pub spec fn worst_case<Id, Score>(items: [Item<Id, Score>], index: Int) -> [Score] {
+  require 0 <= index < items.size
+
+  worst_case_for(items, index, :highest)
+}
