@@ -1,6 +1,7 @@
 // The tie rule, and a quick way to count the scores that beat a given one.
 
-// Which score finishes ahead.
+// Which score finishes ahead. It's defined here because the tie rule needs it. Importers can't see
+// this module, so rankbounds.stet gives it to them by an alias.
 pub type Winner = highest | lowest
 
 // A score that the item at this index might get.

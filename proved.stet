@@ -424,10 +424,11 @@ fn turn_upside_down<Score: Ordered + Copy>(
   (highest, lowest)
 }
 
-// Generic code is only proved for the types that it's used with, so this uses it with Int and F64.
-pub fn use_with_ints(
-  before: [Item<Text, Int>],
-  after: [Item<Text, Int>],
+// Generic code is only proved for the types that it's used with. So call each new law here, and
+// it's proved for both Int and F64.
+fn use_every_law<Score: Ordered + Copy>(
+  before: [Item<Text, Score>],
+  after: [Item<Text, Score>],
   places: Size,
   winner: Winner,
 ) {
@@ -441,20 +442,22 @@ pub fn use_with_ints(
   _ = turn_upside_down(before, places)
 }
 
+pub fn use_with_ints(
+  before: [Item<Text, Int>],
+  after: [Item<Text, Int>],
+  places: Size,
+  winner: Winner,
+) {
+  use_every_law(before, after, places, winner)
+}
+
 pub fn use_with_floats(
   before: [Item<Text, F64>],
   after: [Item<Text, F64>],
   places: Size,
   winner: Winner,
 ) {
-  _ = rank_twice(before, after, places, winner)
-  _ = read_verdicts(before, places, winner)
-  _ = read_advice(before, places, winner)
-  _ = measure_the_first(before, places, winner)
-  _ = measure_the_advised(before, after, places, winner)
-  _ = measure_the_others(before, after, places, winner)
-  _ = split_into_tiers(before, places, winner)
-  _ = turn_upside_down(before, places)
+  use_every_law(before, after, places, winner)
 }
 
 data Season { wins: Int, average: F64, name: Text }
