@@ -1,10 +1,51 @@
-// Breaks the advice's ties by the bounds. `rank` does that, since a Ranking doesn't keep them.
+// Says which items are worth measuring. They go by their distance to a verdict, and then by their
+// turns. The turns are worked out while ranking, since a Ranking doesn't keep the bounds.
 
 part of rankbounds
 
+// The undecided items that aren't exact yet, starting with the one that's most worth measuring.
+// Those furthest from a verdict come first. Among equals, the idle ones come last, which are those
+// that can't cross any bound of another item. Within each of those two groups, first come those at
+// least as near to out as to in, by highest high bound, and then the rest, by lowest low bound. If
+// the lowest score wins, the former go by lowest low bound, and the rest by highest high bound. If
+// those bounds are equal, the item listed first comes first.
+pub fn Ranking.worth_measuring<Id: Copy>(self) -> List<Standing<Id>> {
+  claim is_permutation(
+    result,
+    @standings.filter(it => it.verdict == :undecided and not it.is_exact),
+  )
+
+  claim every later in 0..result.size {
+    every earlier in 0..later {
+      is_more_worth_measuring(result[earlier], result[later], @places)
+    }
+  }
+
+  claim every later in 0..result.size {
+    every earlier in 0..later {
+      spec (a, b) = (result[earlier], result[later])
+      if ranks_to_lose(a, @places) == ranks_to_lose(b, @places) {
+        a.index != b.index and @turns[a.index] <= @turns[b.index]
+      }
+    }
+  }
+
+  // Sorts are stable, so items at the same distance stay in the order of their turns.
+  var open = @standings.filter(standing => standing.is_worth_measuring())
+  open.sort_by_int(standing => @turns[standing.index])
+  open.sort_by_int(standing => -standing.distance_to_verdict(@places))
+  prove every standing in open {
+    ranks_to_lose(standing, @places) == standing.distance_to_verdict(@places)
+  } by {
+    count_ranks_around(standing.best, standing.worst + 1, @places)
+  }
+
+  open
+}
+
 // Each item's turn among those that are as far from a verdict, where a lower number goes first. An
 // item that isn't worth measuring gets 0.
-fn tie_breaks_of<Id, Score: Ordered + Copy>(
+fn turns_of<Id, Score: Ordered + Copy>(
   items: [Item<Id, Score>],
   standings: [Standing<Id>],
   idle: [Bool],
@@ -14,7 +55,7 @@ fn tie_breaks_of<Id, Score: Ordered + Copy>(
   require standings.size == items.size, idle.size == items.size
   claim result.size == items.size
   claim if are_standings_of(standings, items) and says_who_is_idle(idle, items, winner) {
-    are_tie_breaks(result, items, standings, places, winner)
+    are_turns_of(result, items, standings, places, winner)
   }
 
   // Sorting one list by `idle[index]` would need a proof that isn't found for every type of score.
@@ -24,7 +65,13 @@ fn tie_breaks_of<Id, Score: Ordered + Copy>(
   prove if are_standings_of(standings, items) and says_who_is_idle(idle, items, winner) {
     every later in 0..in_order.size {
       every earlier in 0..later {
-        wins_tie(items, standings[in_order[earlier]], standings[in_order[later]], places, winner)
+        has_earlier_turn(
+          items,
+          standings[in_order[earlier]],
+          standings[in_order[later]],
+          places,
+          winner,
+        )
       }
     }
   }
@@ -60,7 +107,7 @@ fn order_by_bounds<Id, Score: Ordered + Copy>(
   claim if are_standings_of(standings, items) {
     every later in 0..result.size {
       every earlier in 0..later {
-        goes_by_bounds(items, standings, result[earlier], result[later], places, winner)
+        is_sorted_pair(items, standings, result[earlier], result[later], places, winner)
       }
     }
   }
@@ -108,7 +155,7 @@ fn order_by_bounds<Id, Score: Ordered + Copy>(
   prove every later in 0..in_order.size {
     every earlier in 0..later {
       if are_standings_of(standings, items) {
-        goes_by_bounds(
+        is_sorted_pair(
           items,
           standings,
           in_order[earlier].index,
@@ -119,7 +166,7 @@ fn order_by_bounds<Id, Score: Ordered + Copy>(
       }
     }
   } by {
-    marks_break_tie(items, standings, in_order[earlier], in_order[later], places, winner)
+    marks_order_their_items(items, standings, in_order[earlier], in_order[later], places, winner)
   }
 
   in_order.map(mark => mark.index)
@@ -157,7 +204,7 @@ fn lowest_first<Score: Ordered + Copy>(take marks: List<Mark<Score>>) -> List<Ma
   claim if are_ready_to_sort(old marks) { are_best_first(result, :lowest) }
 
   sort_by_score(edit marks)
-  proof ties_are_kept(marks, old marks)
+  proof stable_sort_follows_tie_rule(marks, old marks)
   marks
 }
 
@@ -174,7 +221,7 @@ fn highest_first<Score: Ordered + Copy>(take marks: List<Mark<Score>>) -> List<M
   }
 
   sort_by_score(edit marks)
-  proof ties_are_kept(marks, backward)
+  proof stable_sort_follows_tie_rule(marks, backward)
   marks.reverse()
   marks
 }

@@ -12,7 +12,7 @@ part advice, bounds, totals, worst
 part meaning/ranks, meaning/tiers, meaning/advice, meaning/totals
 
 // The lemmas that the code's own claims need. An importer's release proves these again.
-part proofs/code/advice, proofs/code/bounds, proofs/code/leaning, proofs/code/ranks
+part proofs/code/advice, proofs/code/bounds, proofs/code/peers, proofs/code/ranks
 part proofs/code/totals, proofs/code/worst
 
 must not panic
@@ -56,8 +56,10 @@ InvalidBounds is Shown {
 pub type Ranking<Id> {
   pub readonly places: Size,
   pub readonly standings: List<Standing<Id>>,
-  tie_breaks: List<Size>,  // What the advice needs to know about each item's bounds.
-} where tie_breaks.size == standings.size
+
+  // Each item's turn in the advice, among those as far from a verdict. The lower turn goes first.
+  turns: List<Size>,
+} where turns.size == standings.size
   // An importer's release proves these for its own type of score, so keep them simple. One such as
   // best <= worst rests on the whole proof of the ranges, which isn't found for every type.
   claim every index, standing in @standings { standing.index == index }
@@ -136,12 +138,12 @@ pub fn rank<Id: Copy, Score: Ordered + Copy>(
 
   // From this, proved.stet shows that the advice is in order.
   claim if succeeds {
-    are_tie_breaks(result.tie_breaks, items, result.standings, places, winner)
+    are_turns_of(result.turns, items, result.standings, places, winner)
   }
 
-  // Idle or not, items that lean the same way go by their bounds. With one place, that's all items.
+  // Idle or not, peers go by their bounds. proofs/code/peers.stet says why importers need this.
   claim if succeeds {
-    keep_to_bounds(result.tie_breaks, items, result.standings, places, winner)
+    peers_are_in_order(result.turns, items, result.standings, places, winner)
   }
 
   if items.find_where(item => not item.has_valid_bounds()) is some(index) {
@@ -167,7 +169,7 @@ pub fn rank<Id: Copy, Score: Ordered + Copy>(
   }
 
   proof true_ranges_follow_bounds(items, ranking.standings, winner)
-  proof ties_keep_to_bounds(ranking.tie_breaks, items, ranking.standings, places, winner)
+  proof idleness_reorders_no_peers(ranking.turns, items, ranking.standings, places, winner)
 
   ranking
 }
@@ -231,46 +233,6 @@ pub fn Ranking.tiers<Id: Copy>(self) -> List<List<Standing<Id>>> {
   tiers
 }
 
-// The undecided items that aren't exact yet, starting with the one that's most worth measuring.
-// Those furthest from a verdict come first. Among equals, the idle ones come last, which are those
-// that can't cross any bound of another item. Within each of those two groups, first come those at
-// least as near to out as to in, by highest high bound, and then the rest, by lowest low bound. If
-// the lowest score wins, the former go by lowest low bound, and the rest by highest high bound. If
-// those bounds are equal, the item listed first comes first.
-pub fn Ranking.worth_measuring<Id: Copy>(self) -> List<Standing<Id>> {
-  claim is_permutation(
-    result,
-    @standings.filter(it => it.verdict == :undecided and not it.is_exact),
-  )
-
-  claim every later in 0..result.size {
-    every earlier in 0..later {
-      is_more_worth_measuring(result[earlier], result[later], @places)
-    }
-  }
-
-  claim every later in 0..result.size {
-    every earlier in 0..later {
-      spec (a, b) = (result[earlier], result[later])
-      if ranks_to_lose(a, @places) == ranks_to_lose(b, @places) {
-        a.index != b.index and @tie_breaks[a.index] <= @tie_breaks[b.index]
-      }
-    }
-  }
-
-  // Sorts are stable, so the first one breaks the second's ties.
-  var open = @standings.filter(standing => standing.is_worth_measuring())
-  open.sort_by_int(standing => @tie_breaks[standing.index])
-  open.sort_by_int(standing => -standing.distance_to_verdict(@places))
-  prove every standing in open {
-    ranks_to_lose(standing, @places) == standing.distance_to_verdict(@places)
-  } by {
-    count_ranks_around(standing.best, standing.worst + 1, @places)
-  }
-
-  open
-}
-
 // All the rest of a ranking follows from each item's best and worst rank, and whether it's idle.
 fn ranking_of<Id: Copy, Score: Ordered + Copy>(
   items: [Item<Id, Score>],
@@ -288,8 +250,8 @@ fn ranking_of<Id: Copy, Score: Ordered + Copy>(
     Standing { id: item.id, index, best, worst, verdict, is_exact: item.low == item.high }
   })
 
-  tie_breaks = tie_breaks_of(items, standings, idle, places, winner)
-  Ranking { places, standings, tie_breaks }
+  turns = turns_of(items, standings, idle, places, winner)
+  Ranking { places, standings, turns }
 }
 
 fn verdict_of(best: Size, worst: Size, places: Size) -> Verdict {

@@ -61,24 +61,12 @@ pub fn rank_with_total<Id: Copy>(items: [Item<Id, Int>], places: Size, total: In
 
   // From this, proved_totals.stet shows that the advice is in order.
   claim if succeeds {
-    are_tie_breaks(
-      result.tie_breaks,
-      within_reach(items, total),
-      result.standings,
-      places,
-      :highest,
-    )
+    are_turns_of(result.turns, within_reach(items, total), result.standings, places, :highest)
   }
 
-  // Idle or not, items that lean the same way go by their bounds. With one place, that's all items.
+  // Idle or not, peers go by their bounds. proofs/code/peers.stet says why importers need this.
   claim if succeeds {
-    keep_to_bounds(
-      result.tie_breaks,
-      within_reach(items, total),
-      result.standings,
-      places,
-      :highest,
-    )
+    peers_are_in_order(result.turns, within_reach(items, total), result.standings, places, :highest)
   }
 
   pool = checked_pool(items, total)
@@ -87,8 +75,8 @@ pub fn rank_with_total<Id: Copy>(items: [Item<Id, Int>], places: Size, total: In
   idle = find_idle(reachable, Bounds.of(reachable, :highest), :highest)
   ranking = ranking_of(reachable, pooled_ranges(items, pool), idle, places, :highest)
   proof pooled_ranges_follow_bounds(items, total, ranking.standings)
-  proof ties_keep_to_bounds(
-    ranking.tie_breaks,
+  proof idleness_reorders_no_peers(
+    ranking.turns,
     within_reach(items, total),
     ranking.standings,
     places,

@@ -49,7 +49,7 @@ pub spec fn is_idle<Id, Score: Ordered>(
 }
 
 // Whether `a` is advised before `b`, if they're as far from a verdict, and both or neither is idle.
-spec fn wins_by_bounds<Id, Score: Ordered>(
+spec fn is_first_by_bounds<Id, Score: Ordered>(
   items: [Item<Id, Score>],
   a: Standing<Id>,
   b: Standing<Id>,
@@ -71,7 +71,7 @@ spec fn wins_by_bounds<Id, Score: Ordered>(
 }
 
 // Whether `a` is advised before `b`, if they're equally far from a verdict.
-spec fn wins_tie<Id, Score: Ordered>(
+spec fn has_earlier_turn<Id, Score: Ordered>(
   items: [Item<Id, Score>],
   a: Standing<Id>,
   b: Standing<Id>,
@@ -83,7 +83,7 @@ spec fn wins_tie<Id, Score: Ordered>(
   if is_idle(items, a.index, winner) != is_idle(items, b.index, winner) {
     is_idle(items, b.index, winner)
   } else {
-    wins_by_bounds(items, a, b, places, winner)
+    is_first_by_bounds(items, a, b, places, winner)
   }
 }
 
@@ -99,7 +99,7 @@ pub spec fn is_advised_before_for<Id, Score: Ordered>(
 
   ranks_to_lose(a, places) > ranks_to_lose(b, places)
     or (ranks_to_lose(a, places) == ranks_to_lose(b, places)
-      and wins_tie(items, a, b, places, winner))
+      and has_earlier_turn(items, a, b, places, winner))
 }
 
 // The same, when the highest score wins. A spec function can't have a default.

@@ -12,8 +12,8 @@ spec fn are_standings_of<Id, Score: Ordered>(
     and every index, standing in standings { standing.index == index }
 }
 
-// Whether, of any two items that are worth measuring, one whose turn is no later wins the tie.
-spec fn are_tie_breaks<Id, Score: Ordered>(
+// Whether, of any two items that are worth measuring, one whose turn is no later is due first.
+spec fn are_turns_of<Id, Score: Ordered>(
   turns: [Size],
   items: [Item<Id, Score>],
   standings: [Standing<Id>],
@@ -23,14 +23,15 @@ spec fn are_tie_breaks<Id, Score: Ordered>(
   every i, a in standings {
     every j, b in standings {
       if i != j and a.is_worth_measuring() and b.is_worth_measuring() and turns[i] <= turns[j] {
-        wins_tie(items, a, b, places, winner)
+        has_earlier_turn(items, a, b, places, winner)
       }
     }
   }
 }
 
-// Whether the bounds put the item at `first` before that at `second`.
-spec fn goes_by_bounds<Id, Score: Ordered>(
+// This is `is_first_by_bounds` for two indexes. It's opaque, so that a proof about a whole list
+// doesn't take each score apart, which would stop the release of an importer with compound scores.
+spec fn is_sorted_pair<Id, Score: Ordered>(
   items: [Item<Id, Score>],
   standings: [Standing<Id>],
   first: Int,
@@ -43,7 +44,7 @@ spec fn goes_by_bounds<Id, Score: Ordered>(
     and 0 <= second < standings.size
     and standings[first].index < items.size
     and standings[second].index < items.size
-    and wins_by_bounds(items, standings[first], standings[second], places, winner)
+    and is_first_by_bounds(items, standings[first], standings[second], places, winner)
 }
 
 // Whether these are in the order that their items were given, and free of NaN.
@@ -80,7 +81,10 @@ proof fn scores_can_be_sorted<Score: Ordered>(marks: [Mark<Score>]) {
 
 // Sorting marks that are in the order given puts the lowest first. Sorting them from the opposite
 // order puts the highest last.
-proof fn ties_are_kept<Score: Ordered>(marks: [Mark<Score>], original: [Mark<Score>]) {
+proof fn stable_sort_follows_tie_rule<Score: Ordered>(
+  marks: [Mark<Score>],
+  original: [Mark<Score>],
+) {
   claim every later in 0..marks.size {
     every earlier in 0..later {
       if is_stable_sort(marks, original) {
@@ -88,7 +92,7 @@ proof fn ties_are_kept<Score: Ordered>(marks: [Mark<Score>], original: [Mark<Sco
       }
     }
   } by {
-    tie_is_kept(marks, original, earlier, later)
+    pair_is_kept_in_order(marks, original, earlier, later)
   }
 }
 
@@ -101,7 +105,7 @@ spec fn is_kept_in_order<Score: Ordered>(
     and if original.strictly_sorted((x, y) => x.index > y.index) { mark_beats(b, a, :highest) }
 }
 
-proof fn tie_is_kept<Score: Ordered>(
+proof fn pair_is_kept_in_order<Score: Ordered>(
   marks: [Mark<Score>],
   original: [Mark<Score>],
   earlier: Int,
@@ -120,13 +124,13 @@ proof fn tie_is_kept<Score: Ordered>(
   prove a.score < b.score or (a.score == b.score and appears_before(original, a, b))
 }
 
-// The bound that breaks an item's ties.
-spec fn tie_score<Id, Score>(item: Item<Id, Score>, lean_out: Bool, winner: Winner) -> Score {
+// The bound that an item is sorted by.
+spec fn sorting_bound<Id, Score>(item: Item<Id, Score>, lean_out: Bool, winner: Winner) -> Score {
   if lean_out { best_score(item, winner) } else { worst_score(item, winner) }
 }
 
 // Those that lean out come first, by best bound. The rest start from the other end.
-proof fn marks_break_tie<Id, Score: Ordered>(
+proof fn marks_order_their_items<Id, Score: Ordered>(
   items: [Item<Id, Score>],
   standings: [Standing<Id>],
   first: Mark<Score>,
@@ -140,8 +144,8 @@ proof fn marks_break_tie<Id, Score: Ordered>(
 
   spec (a, b) = (standings[first.index], standings[second.index])
 
-  require identical(first.score, tie_score(items[first.index], leans_out(a, places), winner))
-  require identical(second.score, tie_score(items[second.index], leans_out(b, places), winner))
+  require identical(first.score, sorting_bound(items[first.index], leans_out(a, places), winner))
+  require identical(second.score, sorting_bound(items[second.index], leans_out(b, places), winner))
   require if leans_out(a, places) != leans_out(b, places) {
     leans_out(a, places)
   } else if leans_out(a, places) == (winner == :highest) {
@@ -150,10 +154,10 @@ proof fn marks_break_tie<Id, Score: Ordered>(
     mark_beats(first, second, :lowest)
   }
 
-  claim goes_by_bounds(items, standings, first.index, second.index, places, winner)
+  claim is_sorted_pair(items, standings, first.index, second.index, places, winner)
 }
 
-// Whether these are the bounds that break ties for the items that lean one way, and are
+// Whether these are the sorting bounds of the items that lean one way, and are
 // idle or else aren't, in the order given.
 spec fn are_marks_of<Id, Score: Ordered>(
   marks: [Mark<Score>],
@@ -172,7 +176,7 @@ spec fn are_marks_of<Id, Score: Ordered>(
       0 <= mark.index < standings.size
         and idle[mark.index] == are_idle
         and leans_out(standings[mark.index], places) == lean_out
-        and identical(mark.score, tie_score(items[mark.index], lean_out, winner))
+        and identical(mark.score, sorting_bound(items[mark.index], lean_out, winner))
     })
     and every index, standing in standings {
       if standing.is_worth_measuring()

@@ -1,10 +1,14 @@
-// Shows that being idle doesn't move an item past a different bound of one that leans the same way.
-// A rival on that side of an idle item lies wholly beyond it, so its distance is different.
+// Peers are advised items that lean the same way, and are as far from a verdict. This shows that
+// being idle doesn't move an item past a peer with a different bound. A rival on that side of an
+// idle item lies wholly beyond it, so its distance is different, and it's no peer.
+//
+// An importer needs this to claim that, with one place, the first advised item has the highest high
+// bound. That doesn't follow from `is_advised_before` alone.
 
 part of rankbounds
 
-// Whether any two items that lean the same way, and are as far from a verdict, go by their bounds.
-spec fn keep_to_bounds<Id, Score: Ordered>(
+// Whether any two peers take their turns in the order of their bounds.
+spec fn peers_are_in_order<Id, Score: Ordered>(
   turns: [Size],
   items: [Item<Id, Score>],
   standings: [Standing<Id>],
@@ -14,14 +18,15 @@ spec fn keep_to_bounds<Id, Score: Ordered>(
   every i, a in standings {
     every j, b in standings {
       if i != j and a.is_worth_measuring() and b.is_worth_measuring() and turns[i] <= turns[j] {
-        keeps_to_bounds(items, a, b, places, winner)
+        may_precede_peer(items, a, b, places, winner)
       }
     }
   }
 }
 
-// Of two that lean in and have the same worst bound, the idle one may have been listed first.
-spec fn keeps_to_bounds<Id, Score: Ordered>(
+// Whether the bounds let `a` come before `b`, if they're peers. Two that lean in and have the same
+// worst bound may come in either order, since the idle one may have been listed first.
+spec fn may_precede_peer<Id, Score: Ordered>(
   items: [Item<Id, Score>],
   a: Standing<Id>,
   b: Standing<Id>,
@@ -34,7 +39,7 @@ spec fn keeps_to_bounds<Id, Score: Ordered>(
   if leans_out(a, places) != leans_out(b, places) {
     true
   } else if leans_out(a, places) {
-    a.best != b.best or wins_by_bounds(items, a, b, places, winner)
+    a.best != b.best or is_first_by_bounds(items, a, b, places, winner)
   } else {
     a.worst != b.worst or worst_a == worst_b or is_better(worst_b, worst_a, winner)
   }
@@ -67,7 +72,7 @@ spec fn ranges_follow_bounds<Id, Score: Ordered>(
   }
 }
 
-proof fn ties_keep_to_bounds<Id, Score: Ordered>(
+proof fn idleness_reorders_no_peers<Id, Score: Ordered>(
   turns: [Size],
   items: [Item<Id, Score>],
   standings: [Standing<Id>],
@@ -75,22 +80,22 @@ proof fn ties_keep_to_bounds<Id, Score: Ordered>(
   winner: Winner,
 ) {
   require are_standings_of(standings, items), turns.size == items.size
-  require are_tie_breaks(turns, items, standings, places, winner)
+  require are_turns_of(turns, items, standings, places, winner)
   require ranges_follow_bounds(items, standings, winner)
-  claim keep_to_bounds(turns, items, standings, places, winner)
+  claim peers_are_in_order(turns, items, standings, places, winner)
 
   prove every i, a in standings {
     every j, b in standings {
-      if i != j and wins_tie(items, a, b, places, winner) {
-        keeps_to_bounds(items, a, b, places, winner)
+      if i != j and has_earlier_turn(items, a, b, places, winner) {
+        may_precede_peer(items, a, b, places, winner)
       }
     }
   } by {
-    tie_keeps_to_bounds(items, a, b, places, winner)
+    earlier_turn_suits_peer(items, a, b, places, winner)
   }
 }
 
-proof fn tie_keeps_to_bounds<Id, Score: Ordered>(
+proof fn earlier_turn_suits_peer<Id, Score: Ordered>(
   items: [Item<Id, Score>],
   a: Standing<Id>,
   b: Standing<Id>,
@@ -100,8 +105,8 @@ proof fn tie_keeps_to_bounds<Id, Score: Ordered>(
   require bounds_are_valid(items), a.index < items.size, b.index < items.size, a.index != b.index
   require if is_wholly_ahead(items, b.index, a.index, winner) { b.best < a.best }
   require if is_wholly_ahead(items, a.index, b.index, winner) { a.worst < b.worst }
-  require wins_tie(items, a, b, places, winner)
-  claim keeps_to_bounds(items, a, b, places, winner)
+  require has_earlier_turn(items, a, b, places, winner)
+  claim may_precede_peer(items, a, b, places, winner)
 
   if is_idle(items, b.index, winner) {
     unfold is_idle(items, b.index, winner)
