@@ -43,8 +43,7 @@ pub fn Ranking.worth_measuring<Id: Copy>(self) -> List<Standing<Id>> {
   open
 }
 
-// Each item's turn among those that are as far from a verdict, where a lower number goes first. An
-// item that isn't worth measuring gets 0.
+// Each item's turn. An item that isn't worth measuring gets 0.
 fn turns_of<Id, Score: Ordered + Copy>(
   items: [Item<Id, Score>],
   standings: [Standing<Id>],
@@ -58,22 +57,12 @@ fn turns_of<Id, Score: Ordered + Copy>(
     are_turns_of(result, items, standings, places, winner)
   }
 
-  // Sorting one list by `idle[index]` would need a proof that isn't found for every type of score.
-  in_order = order_by_bounds(items, standings, idle, places, winner, are_idle: false)
-    + order_by_bounds(items, standings, idle, places, winner, are_idle: true)
+  by_bounds = order_by_bounds(items, standings, places, winner)
+  in_order = with_idle_last(by_bounds, idle)
 
-  prove if are_standings_of(standings, items) and says_who_is_idle(idle, items, winner) {
-    every later in 0..in_order.size {
-      every earlier in 0..later {
-        has_earlier_turn(
-          items,
-          standings[in_order[earlier]],
-          standings[in_order[later]],
-          places,
-          winner,
-        )
-      }
-    }
+  // Without this step the search is long, and an importer's release may give up on it.
+  proof if are_standings_of(standings, items) and says_who_is_idle(idle, items, winner) {
+    idle_last_is_turn_order(items, standings, idle, by_bounds, in_order, places, winner)
   }
 
   var turns = List.filled(items.size, Size(0))
@@ -88,20 +77,29 @@ fn turns_of<Id, Score: Ordered + Copy>(
   turns
 }
 
-// The indexes of the idle items that are worth measuring, or else those of the others.
+// Moves the idle items to the end, and otherwise keeps the order. This sees no scores, so that its
+// proof is the same for every importer.
+fn with_idle_last(order: [Int], idle: [Bool]) -> List<Int> {
+  proved require every index in order { 0 <= index < idle.size }
+  claim is_permutation(result, order)
+  claim has_idle_last(result, order, idle)
+
+  order.filter(index => not idle[index]) + order.filter(index => idle[index])
+}
+
+// The indexes of the items that are worth measuring. First come those that are at least as near to
+// out as to in, from the best bound that's furthest ahead. Then come the rest, from the worst bound
+// that's furthest behind.
 fn order_by_bounds<Id, Score: Ordered + Copy>(
   items: [Item<Id, Score>],
   standings: [Standing<Id>],
-  idle: [Bool],
   places: Size,
   winner: Winner,
-  are_idle: Bool,
 ) -> List<Int> {
-  require standings.size == items.size, idle.size == items.size
+  require standings.size == items.size
   claim every index in result { 0 <= index < items.size }
-  claim every index in result { idle[index] == are_idle }
   claim every index, standing in standings {
-    if standing.is_worth_measuring() and idle[index] == are_idle { result.has(index) }
+    if standing.is_worth_measuring() { result.has(index) }
   }
 
   claim if are_standings_of(standings, items) {
@@ -118,28 +116,10 @@ fn order_by_bounds<Id, Score: Ordered + Copy>(
     invariant (every mark in near_out { 0 <= mark.index < index })
       and every mark in near_in { 0 <= mark.index < index }
 
-    invariant are_marks_of(
-      near_out,
-      items,
-      standings[..index],
-      idle,
-      places,
-      winner,
-      are_idle,
-      lean_out: true,
-    )
-    invariant are_marks_of(
-      near_in,
-      items,
-      standings[..index],
-      idle,
-      places,
-      winner,
-      are_idle,
-      lean_out: false,
-    )
+    invariant are_marks_of(near_out, items, standings[..index], places, winner, lean_out: true)
+    invariant are_marks_of(near_in, items, standings[..index], places, winner, lean_out: false)
 
-    if not standing.is_worth_measuring() or idle[index] != are_idle { continue }
+    if not standing.is_worth_measuring() { continue }
     if standing.distance_to_out(places) <= standing.distance_to_in(places) {
       near_out.push(Mark { score: items[index].best_bound(winner), index })
     } else {
@@ -155,14 +135,8 @@ fn order_by_bounds<Id, Score: Ordered + Copy>(
   prove every later in 0..in_order.size {
     every earlier in 0..later {
       if are_standings_of(standings, items) {
-        is_sorted_pair(
-          items,
-          standings,
-          in_order[earlier].index,
-          in_order[later].index,
-          places,
-          winner,
-        )
+        spec (a, b) = (in_order[earlier], in_order[later])
+        is_sorted_pair(items, standings, a.index, b.index, places, winner)
       }
     }
   } by {

@@ -157,32 +157,65 @@ proof fn marks_order_their_items<Id, Score: Ordered>(
   claim is_sorted_pair(items, standings, first.index, second.index, places, winner)
 }
 
-// Whether these are the sorting bounds of the items that lean one way, and are
-// idle or else aren't, in the order given.
+// Whether these are the sorting bounds of the items that lean one way, in the order given.
 spec fn are_marks_of<Id, Score: Ordered>(
   marks: [Mark<Score>],
   items: [Item<Id, Score>],
   standings: [Standing<Id>],
-  idle: [Bool],
   places: Int,
   winner: Winner,
-  are_idle: Bool,
   lean_out: Bool,
 ) -> Bool {
-  require standings.size <= items.size, idle.size == items.size
+  require standings.size <= items.size
 
   marks.strictly_sorted((a, b) => a.index < b.index)
     and (every mark in marks {
       0 <= mark.index < standings.size
-        and idle[mark.index] == are_idle
         and leans_out(standings[mark.index], places) == lean_out
         and identical(mark.score, sorting_bound(items[mark.index], lean_out, winner))
     })
     and every index, standing in standings {
-      if standing.is_worth_measuring()
-          and idle[index] == are_idle
-          and leans_out(standing, places) == lean_out {
+      if standing.is_worth_measuring() and leans_out(standing, places) == lean_out {
         any mark in marks { mark.index == index }
       }
     }
+}
+
+// Whether the idle items come last, and any two others, or any two idle ones, kept their order.
+spec fn has_idle_last(order: [Int], original: [Int], idle: [Bool]) -> Bool {
+  (every index in order { 0 <= index < idle.size }) and every later in 0..order.size {
+    every earlier in 0..later {
+      spec (a, b) = (order[earlier], order[later])
+      if idle[a] == idle[b] { appears_before(original, a, b) } else { idle[b] }
+    }
+  }
+}
+
+proof fn idle_last_is_turn_order<Id, Score: Ordered>(
+  items: [Item<Id, Score>],
+  standings: [Standing<Id>],
+  idle: [Bool],
+  by_bounds: [Int],
+  order: [Int],
+  places: Int,
+  winner: Winner,
+) {
+  require are_standings_of(standings, items), says_who_is_idle(idle, items, winner)
+  require has_idle_last(order, by_bounds, idle),
+    every later in 0..by_bounds.size {
+      every earlier in 0..later {
+        is_sorted_pair(items, standings, by_bounds[earlier], by_bounds[later], places, winner)
+      }
+    }
+
+  claim every later in 0..order.size {
+    every earlier in 0..later {
+      has_earlier_turn(items, standings[order[earlier]], standings[order[later]], places, winner)
+    }
+  } by {
+    // Two items that are both idle, or both not, are still in the order of their bounds.
+    (a, b) = (order[earlier], order[later])
+    prove idle[a] != idle[b] or is_sorted_pair(items, standings, a, b, places, winner)
+    unfold is_sorted_pair(items, standings, a, b, places, winner)
+  }
 }
