@@ -1,5 +1,7 @@
 // The tie rule, and a quick way to count the scores that beat a given one.
 
+part meaning/order, proofs/code/order
+
 // Which score finishes ahead. It's defined here because the tie rule needs it. Importers can't see
 // this module, so rankbounds.stet gives it to them by an alias.
 pub type Winner = highest | lowest
@@ -32,8 +34,7 @@ pub type SortedMarks<Score: Ordered> {
 // `proved require`, an importer couldn't be released without proving it for its own type of score,
 // and that proof isn't found for every type.
 pub spec fn SortedMarks.are_in_order<Score: Ordered>(self) -> Bool {
-  (every mark in @marks { mark.score == mark.score })
-    and @marks.sorted((a, b) => is_ahead(a, b, @winner))
+  have_no_nan(@marks) and @marks.sorted((a, b) => is_ahead(a, b, @winner))
 }
 
 pub fn SortedMarks.of<Score: Ordered>(
@@ -41,7 +42,7 @@ pub fn SortedMarks.of<Score: Ordered>(
   winner: Winner,
 ) -> SortedMarks<Score> {
   claim is_permutation(result.marks, old marks) and result.winner == winner
-  claim if every mark in old marks { mark.score == mark.score } { result.are_in_order() }
+  claim if have_no_nan(old marks) { result.are_in_order() }
 
   proof marks_can_be_sorted(marks, winner)
 
@@ -71,58 +72,5 @@ pub fn SortedMarks.count_ahead_of<Score: Ordered>(self, mark: Mark<Score>) -> Si
   match @winner {
     :highest => @marks.partition_point(other => is_ahead(other, mark, :highest))
     :lowest => @marks.partition_point(other => is_ahead(other, mark, :lowest))
-  }
-}
-
-// The laws of the order. The top of lemmas.stet says why they have a lemma.
-proof fn marks_are_ordered<Score: Ordered>(
-  a: Mark<Score>,
-  b: Mark<Score>,
-  c: Mark<Score>,
-  winner: Winner,
-) {
-  claim not (is_ahead(a, b, winner) and is_ahead(b, a, winner))
-  claim if is_ahead(a, c, winner) and a.score == a.score and b.score == b.score {
-    is_ahead(a, b, winner) or is_ahead(b, c, winner)
-  }
-}
-
-proof fn marks_can_be_sorted<Score: Ordered>(marks: [Mark<Score>], winner: Winner) {
-  claim if every mark in marks { mark.score == mark.score } {
-    is_strict_weak_order(marks, (a, b) => is_ahead(a, b, winner))
-  } by {
-    // No two marks are each ahead of the other.
-    prove every a in marks {
-      every b in marks { not (is_ahead(a, b, winner) and is_ahead(b, a, winner)) }
-    } by {
-      marks_are_ordered(a, b, b, winner)
-    }
-
-    // If one is ahead of another, any third is behind the first or ahead of the second.
-    prove every a in marks {
-      every b in marks {
-        every c in marks {
-          not is_ahead(a, c, winner) or is_ahead(a, b, winner) or is_ahead(b, c, winner)
-        }
-      }
-    } by {
-      marks_are_ordered(a, b, c, winner)
-    }
-  }
-}
-
-proof fn those_ahead_come_first<Score: Ordered>(
-  marks: [Mark<Score>],
-  own: Mark<Score>,
-  winner: Winner,
-) {
-  require every mark in marks { mark.score == mark.score }
-  require marks.sorted((a, b) => is_ahead(a, b, winner))
-  claim every later in 0..marks.size {
-    every earlier in 0..later {
-      is_ahead(marks[earlier], own, winner) or not is_ahead(marks[later], own, winner)
-    }
-  } by {
-    marks_are_ordered(marks[later], marks[earlier], own, winner)
   }
 }

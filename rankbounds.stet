@@ -18,7 +18,11 @@ part proofs/code/totals, proofs/code/worst
 must not panic
 
 import ./chase { Chase }
-import ./marks { Mark, SortedMarks, is_ahead, votes_to_pass }
+import ./marks {
+  Mark, SortedMarks, beats, beats_carries_over, beats_goes_one_way, have_no_nan, is_ahead,
+  is_as_good, is_better, is_better_goes_one_way, mark_beats, scores_can_be_sorted, still_beats,
+  votes_to_pass, worst_is_not_ahead,
+}
 import ./proofs/code/costs {
   add_up_by_index, are_among, are_by_index, cost, each_is_there_once, times_in, total_cost,
 }

@@ -3,17 +3,6 @@
 
 part of rankbounds
 
-// Whether the first score finishes ahead of the second, without a tie.
-spec fn is_better<Score: Ordered>(a: Score, b: Score, winner: Winner) -> Bool {
-  if winner == :highest { a > b } else { a < b }
-}
-
-// The tie rule: whether the score `a`, of the item at index `i`, finishes ahead of `b` at `j`.
-internal spec fn beats<Score: Ordered>(a: Score, i: Int, b: Score, j: Int, winner: Winner) -> Bool {
-  opaque
-  is_better(a, b, winner) or (a == b and i < j)
-}
-
 internal spec fn best_score<Id, Score>(item: Item<Id, Score>, winner: Winner) -> Score {
   if winner == :highest { item.high } else { item.low }
 }

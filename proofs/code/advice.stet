@@ -52,14 +52,6 @@ spec fn are_ready_to_sort<Score: Ordered>(marks: [Mark<Score>]) -> Bool {
   marks.strictly_sorted((a, b) => a.index < b.index) and have_no_nan(marks)
 }
 
-spec fn have_no_nan<Score: Ordered>(marks: [Mark<Score>]) -> Bool {
-  every mark in marks { mark.score == mark.score }
-}
-
-spec fn mark_beats<Score: Ordered>(a: Mark<Score>, b: Mark<Score>, winner: Winner) -> Bool {
-  beats(a.score, a.index, b.score, b.index, winner)
-}
-
 spec fn are_best_first<Score: Ordered>(marks: [Mark<Score>], winner: Winner) -> Bool {
   every later in 0..marks.size {
     every earlier in 0..later { mark_beats(marks[earlier], marks[later], winner) }
@@ -72,11 +64,6 @@ spec fn is_stable_sort<Score: Ordered>(marks: [Mark<Score>], original: [Mark<Sco
   have_no_nan(marks)
     and marks.sorted((a, b) => a.score < b.score)
     and keeps_ties(marks, original, (a, b) => a.score < b.score)
-}
-
-proof fn scores_can_be_sorted<Score: Ordered>(marks: [Mark<Score>]) {
-  require have_no_nan(marks)
-  claim is_strict_weak_order(marks, (a, b) => a.score < b.score)
 }
 
 // Sorting marks that are in the order given puts the lowest first. Sorting them from the opposite
@@ -120,7 +107,7 @@ proof fn pair_is_kept_in_order<Score: Ordered>(
   tied_items_kept_order(marks, original, earlier, later, (x, y) => x.score < y.score)
 
   // Scores that aren't in rising order are equal, so they kept their places.
-  order_is_total(a.score, b.score, :lowest)
+  is_better_goes_one_way(a.score, b.score, :lowest)
   prove a.score < b.score or (a.score == b.score and appears_before(original, a, b))
 }
 

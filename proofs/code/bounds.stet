@@ -74,11 +74,6 @@ proof fn counting_gives_range<Id, Score: Ordered>(
   )
 }
 
-proof fn worst_is_not_ahead<Score: Ordered>(best: Mark<Score>, worst: Mark<Score>, winner: Winner) {
-  require best.index == worst.index, is_as_good(best.score, worst.score, winner)
-  claim not is_ahead(worst, best, winner)
-}
-
 spec fn says_who_is_idle<Id, Score: Ordered>(
   idle: [Bool],
   items: [Item<Id, Score>],
@@ -139,8 +134,10 @@ proof fn idle_surrounds_nothing<Id, Score: Ordered>(
         == (other != index
           and can_cross(items[index], index, worst_score(rival, winner), other, winner))
   } by {
-    marks_are_in_line(own_best, bounds.bests[other], own_worst, winner)
-    marks_are_in_line(own_best, bounds.worsts[other], own_worst, winner)
+    // No bound beats itself, and a rival's beats the item's worst one unless it loses to it.
+    beats_goes_one_way(own_best, own_best, winner)
+    beats_goes_one_way(bounds.bests[other], own_worst, winner)
+    beats_goes_one_way(bounds.worsts[other], own_worst, winner)
   }
 }
 
@@ -160,25 +157,6 @@ spec fn has_between<Score: Ordered>(
   winner: Winner,
 ) -> Bool {
   any mark in marks { is_between(above, mark, below, winner) }
-}
-
-// The laws of the order, for `beats`.
-proof fn marks_are_in_line<Score: Ordered>(
-  a: Mark<Score>,
-  b: Mark<Score>,
-  c: Mark<Score>,
-  winner: Winner,
-) {
-  claim not is_between(a, b, a, winner) and not is_between(b, c, b, winner)
-  claim if is_between(a, b, c, winner) { mark_beats(a, c, winner) }
-  claim if b.index != c.index and b.score == b.score and c.score == c.score {
-    mark_beats(b, c, winner) or mark_beats(c, b, winner)
-  }
-
-  // These follow from the same laws for the scores.
-  order_is_total(a.score, b.score, winner)
-  order_is_total(b.score, c.score, winner)
-  order_carries_over(a.score, b.score, c.score, winner)
 }
 
 // Whether the sorted marks are just these, and each beats all that come after it.
@@ -216,7 +194,7 @@ proof fn sorted_is_strict<Score: Ordered>(
       mark_beats(sorted.marks[earlier], sorted.marks[later], winner)
     }
   } by {
-    marks_are_in_line(sorted.marks[later], sorted.marks[later], sorted.marks[earlier], winner)
+    beats_goes_one_way(sorted.marks[later], sorted.marks[earlier], winner)
   }
 }
 
@@ -239,9 +217,10 @@ proof fn next_is_nearest<Score: Ordered>(
       }
     }
   } by {
-    marks_are_in_line(sorted[own], sorted[other], below, winner)
+    beats_goes_one_way(sorted[own], sorted[other], winner)
     if own < other {
-      marks_are_in_line(sorted[own + 1], sorted[other], below, winner)
+      (a, b) = (sorted[own + 1], sorted[other])
+      beats_carries_over(a.score, a.index, b.score, b.index, below.score, below.index, winner)
     }
   }
 }
@@ -265,9 +244,10 @@ proof fn previous_is_nearest<Score: Ordered>(
       }
     }
   } by {
-    marks_are_in_line(above, sorted[other], sorted[own], winner)
+    beats_goes_one_way(sorted[other], sorted[own], winner)
     if other < own {
-      marks_are_in_line(above, sorted[other], sorted[own - 1], winner)
+      (b, c) = (sorted[other], sorted[own - 1])
+      beats_carries_over(above.score, above.index, b.score, b.index, c.score, c.index, winner)
     }
   }
 }

@@ -171,7 +171,7 @@ proof fn fewer_are_ahead<Score: Ordered>(scores: [Score], a: Int, b: Int, winner
     if beats(score, other, scores[a], a, winner) { beats(score, other, scores[b], b, winner) }
   } by {
     // Citing this law spares the prover from taking the scores apart.
-    beating_carries_over(score, other, scores[a], a, scores[b], b, winner)
+    beats_carries_over(score, other, scores[a], a, scores[b], b, winner)
   }
 
   count_differs_at(
@@ -180,18 +180,6 @@ proof fn fewer_are_ahead<Score: Ordered>(scores: [Score], a: Int, b: Int, winner
     other => other == a or beats(scores[other], other, scores[a], a, winner),
     other => beats(scores[other], other, scores[a], a, winner),
   )
-}
-
-proof fn beating_carries_over<Score: Ordered>(
-  a: Score,
-  i: Int,
-  b: Score,
-  j: Int,
-  c: Score,
-  k: Int,
-  winner: Winner,
-) {
-  claim if beats(a, i, b, j, winner) and beats(b, j, c, k, winner) { beats(a, i, c, k, winner) }
 }
 
 proof fn true_ranges_follow_bounds<Id, Score: Ordered>(

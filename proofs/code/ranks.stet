@@ -1,8 +1,4 @@
 // Lemmas about `rank_for`: how to count a rank, and which way it moves when scores change.
-//
-// An importer's release proves these again for its own type of score, and comparing an array or a
-// list opens into many cases. So a proof about all the items keeps its comparisons behind an opaque
-// term such as `beats`, and cites a lemma about a few scores for each law of the order.
 
 part of rankbounds
 
@@ -52,10 +48,6 @@ internal proof fn cases_are_extremes<Id, Score: Ordered>(
   }
 }
 
-spec fn is_as_good<Score: Ordered>(a: Score, b: Score, winner: Winner) -> Bool {
-  if winner == :highest { a >= b } else { a <= b }
-}
-
 // An item's rank is no worse if its score gets better, and its rivals' scores get worse.
 proof fn doing_better_never_hurts<Score: Ordered>(
   better: [Score],
@@ -93,46 +85,6 @@ internal proof fn rank_counts_those_ahead<Score: Ordered>(
   claim rank_for(scores, index, winner)
     == 1 + range_list(0, scores.size)
       .count(other => beats(scores[other], other, scores[index], index, winner))
-}
-
-// One score still beats another if it gets better, and the other gets worse. None beats itself.
-proof fn still_beats<Score: Ordered>(
-  a: Score,
-  better_a: Score,
-  i: Int,
-  b: Score,
-  worse_b: Score,
-  j: Int,
-  winner: Winner,
-) {
-  claim if beats(a, i, b, j, winner)
-      and is_as_good(better_a, a, winner)
-      and is_as_good(b, worse_b, winner) {
-    beats(better_a, i, worse_b, j, winner)
-  }
-
-  claim not beats(a, i, a, i, winner)
-
-  // The order carries over from `better_a` to `b`, and then to `worse_b`.
-  order_carries_over(better_a, a, b, winner)
-  order_carries_over(better_a, b, worse_b, winner)
-}
-
-proof fn order_carries_over<Score: Ordered>(a: Score, b: Score, c: Score, winner: Winner) {
-  claim is_as_good(a, b, winner) == (is_better(a, b, winner) or a == b)
-  claim is_as_good(b, c, winner) == (is_better(b, c, winner) or b == c)
-  claim if is_better(a, b, winner) and is_better(b, c, winner) { is_better(a, c, winner) }
-  claim if is_better(a, b, winner) and b == c { is_better(a, c, winner) }
-  claim if a == b and is_better(b, c, winner) { is_better(a, c, winner) }
-  claim if a == b and b == c { a == c }
-}
-
-// Of two scores that are free of NaN, just one is better, or else they're equal.
-proof fn order_is_total<Score: Ordered>(a: Score, b: Score, winner: Winner) {
-  claim (a == b) == (b == a)
-  claim not (is_better(a, b, winner) and is_better(b, a, winner))
-  claim if a == b { not is_better(a, b, winner) and not is_better(b, a, winner) }
-  claim if a == a and b == b { is_better(a, b, winner) or a == b or is_better(b, a, winner) }
 }
 
 // How many of the ranks in `from..to` are on each side of the cut-off.

@@ -109,7 +109,7 @@ proof fn dropping_behind<Score: Ordered>(
   winner: Winner,
 ) {
   require 0 <= index < scores.size, 0 <= other < scores.size, other != index
-  require are_comparable(scores), score == score, beats(scores[index], index, score, other, winner)
+  require have_no_nan(scores), score == score, beats(scores[index], index, score, other, winner)
 
   spec after = scores.with_item_at(other, score)
   claim rank_for(scores, index, winner) <= rank_for(after, other, winner)

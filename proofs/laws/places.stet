@@ -2,11 +2,6 @@
 
 part of proved
 
-// Whether these scores are free of NaN.
-spec fn are_comparable<Score: Ordered>(scores: [Score]) -> Bool {
-  every score in scores { score == score }
-}
-
 // This is `rank_for` with a value for every index, which a closure that's given to a lemma needs.
 spec fn place_of<Score: Ordered>(scores: [Score], index: Int, winner: Winner) -> Int {
   if 0 <= index < scores.size { rank_for(scores, index, winner) } else { 0 }
@@ -21,7 +16,7 @@ proof fn count_is_higher(xs: [Int], at: Int, fewer: fn(Int) -> Bool, more: fn(In
 
 // The ranks go from 1 to the number of items, and no two items share one.
 proof fn ranks_are_distinct<Score: Ordered>(scores: [Score], winner: Winner) {
-  require are_comparable(scores)
+  require have_no_nan(scores)
   claim every index in 0..scores.size { 1 <= rank_for(scores, index, winner) <= scores.size }
   claim every a in 0..scores.size {
     every b in 0..a { rank_for(scores, a, winner) != rank_for(scores, b, winner) }
@@ -30,14 +25,14 @@ proof fn ranks_are_distinct<Score: Ordered>(scores: [Score], winner: Winner) {
 
 // A rival that doesn't tie with an item is ahead of it for just one of the two winners.
 proof fn untied_rank_is_mirrored<Score: Ordered>(scores: [Score], index: Int) {
-  require are_comparable(scores), 0 <= index < scores.size
+  require have_no_nan(scores), 0 <= index < scores.size
   require every other in 0..scores.size { other == index or scores[other] != scores[index] }
   claim rank_for(scores, index, :lowest) + rank_for(scores, index, :highest) == scores.size + 1
 }
 
 // There are as many items in the top places as there are places.
 proof fn top_places_are_filled<Score: Ordered>(scores: [Score], places: Int, winner: Winner) {
-  require are_comparable(scores), 0 <= places <= scores.size
+  require have_no_nan(scores), 0 <= places <= scores.size
   claim range_list(0, scores.size).count(index => place_of(scores, index, winner) <= places)
     == places
   claim range_list(0, scores.size).count(index => place_of(scores, index, winner) > places)
@@ -58,7 +53,7 @@ proof fn someone_takes_its_place<Score: Ordered>(
   index: Int,
   winner: Winner,
 ) {
-  require are_comparable(first), are_comparable(second), second.size == first.size
+  require have_no_nan(first), have_no_nan(second), second.size == first.size
   require 0 <= index < first.size,
     rank_for(first, index, winner) <= places < rank_for(second, index, winner)
   claim any other in 0..first.size {
@@ -87,7 +82,7 @@ proof fn dropping_out_takes_a_change<Score: Ordered>(
   index: Int,
   winner: Winner,
 ) {
-  require are_comparable(first), are_comparable(second), second.size == first.size
+  require have_no_nan(first), have_no_nan(second), second.size == first.size
   require 0 <= index < first.size
   claim if rank_for(first, index, winner) <= places < rank_for(second, index, winner) {
     first[index] != second[index] or any other in 0..first.size {
@@ -108,7 +103,7 @@ proof fn someone_spans<Score: Ordered>(
   b: Int,
   winner: Winner,
 ) {
-  require are_comparable(first), are_comparable(second), second.size == first.size
+  require have_no_nan(first), have_no_nan(second), second.size == first.size
   require 0 <= a < first.size,
     0 <= b < first.size,
     rank_for(second, b, winner) <= rank_for(first, a, winner)
@@ -136,7 +131,7 @@ proof fn count_certainly_in<Score: Ordered>(
   places: Int,
   winner: Winner,
 ) {
-  require are_comparable(scores), standings.size == scores.size, places >= 0
+  require have_no_nan(scores), standings.size == scores.size, places >= 0
   require every index, standing in standings {
     standing.verdict == :undecided
       or (standing.verdict == :certainly_in) == (rank_for(scores, index, winner) <= places)
