@@ -56,6 +56,22 @@ pub spec fn worst_case_for<Id, Score>(
   items.map(item => best_score(item, winner)).with_item_at(index, worst_score(items[index], winner))
 }
 
+// Whether these are an item's ranks in its best case and its worst.
+internal spec fn is_range_of<Id, Score: Ordered>(
+  items: [Item<Id, Score>],
+  index: Int,
+  best: Int,
+  worst: Int,
+  winner: Winner,
+) -> Bool {
+  opaque
+
+  require 0 <= index < items.size
+
+  best == rank_for(best_case_for(items, index, winner), index, winner)
+    and worst == rank_for(worst_case_for(items, index, winner), index, winner)
+}
+
 // The next three are the twins of the `_for` functions, for when the highest score wins. A spec
 // function can't have a default, and importers' claims use both forms.
 pub spec fn rank_of<Score: Ordered>(scores: [Score], index: Int) -> Int {

@@ -24,22 +24,6 @@ spec fn is_sorted_from<Score: Ordered>(
   is_permutation(sorted.marks, marks) and sorted.winner == winner and sorted.are_in_order()
 }
 
-// Whether these are an item's ranks in its best case and its worst.
-spec fn is_range_of<Id, Score: Ordered>(
-  items: [Item<Id, Score>],
-  index: Int,
-  best: Int,
-  worst: Int,
-  winner: Winner,
-) -> Bool {
-  opaque
-
-  require 0 <= index < items.size
-
-  best == rank_for(best_case_for(items, index, winner), index, winner)
-    and worst == rank_for(worst_case_for(items, index, winner), index, winner)
-}
-
 proof fn counting_gives_range<Id, Score: Ordered>(
   items: [Item<Id, Score>],
   bounds: Bounds<Score>,

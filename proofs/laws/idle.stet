@@ -148,7 +148,7 @@ proof fn idle_has_wider_range<Score: Ordered>(
   require bounds_are_valid(items), standings.size == items.size
   require every at, standing in standings {
     standing.index == at
-      and has_true_range(items, standing, winner)
+      and is_range_of(items, at, standing.best, standing.worst, winner)
       and standing.is_exact == (items[at].low == items[at].high)
   }
 

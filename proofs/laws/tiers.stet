@@ -2,19 +2,6 @@
 
 part of proved
 
-// Whether this standing has the range of the item at its index.
-spec fn has_true_range<Score: Ordered>(
-  items: [Item<Text, Score>],
-  standing: Standing<Text>,
-  winner: Winner,
-) -> Bool {
-  standing.index < items.size
-    and standing.best
-      == rank_for(best_case_for(items, standing.index, winner), standing.index, winner)
-    and standing.worst
-      == rank_for(worst_case_for(items, standing.index, winner), standing.index, winner)
-}
-
 // Whether each item outside the tier is always ahead of all those in it, or always behind them.
 spec fn stands_apart<Score: Ordered>(
   items: [Item<Text, Score>],
@@ -40,8 +27,9 @@ proof fn split_parts_share_no_rank<Score: Ordered>(
   require bounds_are_valid(items),
     stands_apart(items, tier, winner),
     is_split(items, tier, upper, winner)
-  require has_true_range(items, above, winner), lists(tier, above.index)
-  require has_true_range(items, below, winner), lists(tier, below.index)
+  require above.index < items.size, is_range_of(items, above.index, above.best, above.worst, winner)
+  require below.index < items.size, is_range_of(items, below.index, below.best, below.worst, winner)
+  require lists(tier, above.index), lists(tier, below.index)
   claim if upper.has(above.index) and not upper.has(below.index) { above.worst < below.best }
 
   // Otherwise some item can do as well as `above` and as badly as `below`, so it fits neither part.
@@ -49,6 +37,8 @@ proof fn split_parts_share_no_rank<Score: Ordered>(
     first = worst_case_for(items, above.index, winner)
     second = best_case_for(items, below.index, winner)
     prove is_outcome(items, first) and is_outcome(items, second)
+    unfold is_range_of(items, above.index, above.best, above.worst, winner)
+    unfold is_range_of(items, below.index, below.best, below.worst, winner)
     someone_spans(first, second, above.index, below.index, winner)
     prove every index in 0..items.size {
       is_always_ahead(items, index, below.index, winner)
@@ -70,7 +60,9 @@ proof fn unbroken_tier_has_no_split<Score: Ordered>(
 ) {
   require bounds_are_valid(items), stands_apart(items, tier, winner), is_unbroken(tier)
   require every member in tier {
-    has_true_range(items, member, winner) and member.best <= member.worst
+    member.index < items.size
+      and is_range_of(items, member.index, member.best, member.worst, winner)
+      and member.best <= member.worst
   }
 
   claim not is_split(items, tier, upper, winner)
