@@ -9,10 +9,10 @@ part proofs/laws/idle, proofs/laws/places, proofs/laws/tiers, proofs/laws/totals
 import ./marks { beats, have_no_nan }
 import ./rankbounds {
   Item, Ranking, Standing, Winner, best_case_for, best_score, bounds_are_valid, cases_are_extremes,
-  count_ranks_around, counts_are_valid, is_advised_before, is_advised_before_for, is_always_in,
-  is_best_rank, is_ending, is_idle, is_outcome, is_range_of, is_unbroken, is_worst_rank, pool_of,
-  rank, rank_counts_those_ahead, rank_for, rank_of, rank_with_total, ranks_to_lose, reach_of,
-  votes_to_clinch, with_votes, within_reach, worst_case_for, worst_score,
+  count_ranks_around, counts_are_valid, fit_in_a_list, is_advised_before, is_advised_before_for,
+  is_always_in, is_best_rank, is_ending, is_idle, is_outcome, is_range_of, is_unbroken,
+  is_worst_rank, pool_of, rank, rank_counts_those_ahead, rank_for, rank_of, rank_with_total,
+  ranks_to_lose, reach_of, votes_to_clinch, with_votes, within_reach, worst_case_for, worst_score,
 }
 
 // Whether these are the same items, each with valid bounds that lie within those it had before.

@@ -2,6 +2,10 @@
 
 part of rankbounds
 
+// A List holds at most 2^48 values, so any real items fit, but a lemma's lists have no limit. A
+// lemma needs this to show that an ending exists, since the claims make that a `List<Int>`.
+internal spec fn fit_in_a_list<Id>(items: [Item<Id, Int>]) -> Bool { items.size <= 1 << 48 }
+
 // No ending is better for an item than its reach, with its rivals at their low bounds.
 proof fn reach_is_best<Id>(
   items: [Item<Id, Int>],
@@ -10,8 +14,8 @@ proof fn reach_is_best<Id>(
   sorted: [Mark<Int>],
   own: Mark<Int>,
 ) {
-  require 0 <= own.index < items.size <= 1 << 48, own.score == reach_of(items, total, own.index)
-  require counts_are_valid(items), pool_of(items, total) >= 0
+  require 0 <= own.index < items.size, own.score == reach_of(items, total, own.index)
+  require fit_in_a_list(items), counts_are_valid(items), pool_of(items, total) >= 0
   require are_lows_of(lows, items), is_permutation(sorted, lows)
   claim is_best_rank(items, total, own.index, 1 + sorted.count(mark => is_ahead(mark, own)))
 

@@ -66,7 +66,8 @@ proof fn cheapest_first_is_worst<Id>(
   passing: [Mark<Int>],
   price: Int,
 ) {
-  require 0 <= index < items.size <= 1 << 48, counts_are_valid(items), are_lows_of(lows, items)
+  require 0 <= index < items.size, fit_in_a_list(items)
+  require counts_are_valid(items), are_lows_of(lows, items)
   require can_all_pass(items, lows, pool_of(items, total), lows[index], passing)
   require is_spent_at(items, lows, pool_of(items, total), lows[index], passing, price)
   claim is_worst_rank(items, total, index, passing.size)
@@ -180,7 +181,7 @@ proof fn admitted_can_pass<Id>(
 }
 
 proof fn chase_finds_worst<Id>(items: [Item<Id, Int>], total: Int, chase: Chase) {
-  require items.size <= 1 << 48, counts_are_valid(items), are_lows_of(chase.lifted.lows, items)
+  require fit_in_a_list(items), counts_are_valid(items), are_lows_of(chase.lifted.lows, items)
   require chase.is_valid(),
     chase.pool == pool_of(items, total),
     chase.spent() + chase.price() > chase.pool
@@ -243,7 +244,8 @@ proof fn stopping_finds_worst<Id>(
   stop: Int,
   passing: [Mark<Int>],
 ) {
-  require 0 <= index < items.size <= 1 << 48, counts_are_valid(items), are_lows_of(lows, items)
+  require 0 <= index < items.size, fit_in_a_list(items)
+  require counts_are_valid(items), are_lows_of(lows, items)
   require 0 <= stop <= sorted.size, sorted.sorted((a, b) => is_ahead(a, b))
   require every mark in sorted { mark.index == index or are_among([mark], lows) }
   require every other in 0..items.size { times_in(sorted, other) == 1 }

@@ -222,10 +222,8 @@ proof fn endings_bound_range(
   best: Int,
   worst: Int,
 ) {
-  require counts_are_valid(items),
-    pool_of(items, total) >= 0,
-    0 <= index < items.size <= 1 << 48,
-    is_ending(items, total, scores)
+  require fit_in_a_list(items), counts_are_valid(items), pool_of(items, total) >= 0
+  require 0 <= index < items.size, is_ending(items, total, scores)
   require is_best_rank(items, total, index, best), is_worst_rank(items, total, index, worst)
 
   spec at_reach = best_case_for(within_reach(items, total), index, :highest)
