@@ -177,7 +177,7 @@ Where the proofs stop:
 - The advice is proved to follow its rule of thumb, which needn't save measurements. Measuring its first item can change a range, but needn't, and needn't settle a verdict.
 - The proofs take the standard library's word that a sort only looks at the list's own items.
 - If your own program makes a claim that rests on the ranges, its release has to prove them again for your type of score. So it does for a claim about the order of the advice. That has worked for numbers, Bools, Durations and Text, and for arrays, lists, tuples and records of them. It has worked for lists and tuples of those too.
-- **It fails for a recursive score,** such as a record that holds a list of its own type, since the prover can't follow its order. Such a program is still released if its claims don't rest on the order of scores. Otherwise, rank by a key that isn't recursive, such as `(tally.total, tally.parts.map(part => part.total))`, which has to hold all that you want compared. slow/importer_types.sh releases a program that does.
+- **It fails for a recursive score,** such as a record that holds a list of its own type, since the prover can't follow its order. Such a program is still released if its claims don't rest on the order of scores. Otherwise, rank by a key that isn't recursive, such as `(tally.total, tally.parts.map(part => part.total))`, which has to hold all that you want compared. slow/importer_ranges_by_type.sh releases a program that does.
 - **It also fails for an array of arrays of floats,** such as `[[F64; 2]; 2]`, where the prover runs out of steps, and may for other deep nestings of floats. One flat array has the same order, and has been released with up to 20 floats. A list of arrays works too.
 - That no call panics is proved when a program that imports the package is released, for the types that it uses. The importer scripts in test/ and slow/ make such releases, with Int, u64, F64, Decimal, Duration, Moment, array, tuple, list and record scores.
 
@@ -190,7 +190,7 @@ No rule is left to a check at run time.
 - **What the advice saves.** test/savings.stet fails unless it beats list order in each row of the table above.
 - **With a total,** that no tier could be split, and that the whole ranking is `==` to `rank`'s if the high bounds add up to no more than the total.
 - **The text of each failure** has one example.
-- **That an importer can be released.** test/importer.sh releases and runs the examples above, and checks what they print against their comments. It and the other importer scripts in test/ do the same for programs with claims and proved guards of their own. slow/importer_types.sh does it for other types of score, including one whose order the prover can't follow. slow/importer_claims.sh does it for a claim about the ranges, with twelve types of score and either winner. Those two take over a minute each, so run them by hand.
+- **That an importer can be released.** test/importer_readme.sh releases and runs the examples above, and checks what they print against their comments. The other importer scripts in test/ do the same for programs with claims and proved guards of their own. slow/importer_types.sh does it for other types of score, including one whose order the prover can't follow. slow/importer_ranges_by_type.sh does it for a claim about the ranges, with twelve types of score and either winner. Those two take over a minute each, so run them by hand.
 - **Size.** test/large.stet ranks a million items for each winner, and checks the order of their advice. The time and the memory were measured by hand, and no test or proof limits them. test/large_count.stet ranks 100,000 items with a total, in six shapes with five pools each, and fails if that or finding an item's votes to clinch takes over two seconds.
 
 The tests also check the proved rules against models that share nothing with the claims (tests/model.tests), for either winner. For every contest of up to four items and three scores, and for generated ones with up to six items, they play out every ending and every result of measuring the advised items. They check the tiers and the advice on generated contests of up to 100 items too. tests/totals_model.tests plays out the small contests with totals and votes to clinch, and compares the ranges of larger ones with a plain way to find them.

@@ -1,4 +1,7 @@
 # Makes a project that has added the package. Source it from the package's top.
+#
+# An importer's release proves the package's `must not panic` again, with any of its claims that the
+# importer relies on. So it can fail where `stet prove` passes here.
 set -eu
 
 package=$PWD

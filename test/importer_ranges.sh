@@ -1,5 +1,5 @@
 #!/bin/sh
-# Releases an importer that lets the lowest score win, with scores that can't be negated.
+# Releases importers whose claims rest on the ranges, for either winner.
 . test/support/importing.sh
 
 # A program may prove its own guards, and rely on the claims for either winner. One that knows of no
@@ -57,3 +57,6 @@ fn main() {
   Console.print("{advised.map(it => finishes[it.index].low - start)}")  // [7s, 10s]
 }
 END
+
+# A score may have several parts. slow/importer_ranges_by_type.sh tries many more types.
+release_range_claim '[Int; 2]' '[1, 2]' '[2, 2]'

@@ -1,13 +1,6 @@
 #!/bin/sh
-# Releases and runs programs that import the package, as a user's would. An importer's release has
-# to prove the package's `must not panic` again, and can fail where `stet prove` passes here.
+# Releases importers whose guards and claims rest on the advice.
 . test/support/importing.sh
-
-# The README's examples.
-for wanted in 1 2 3; do
-  awk -v wanted=$wanted '/^```/ { inside = /stet/ && ++seen == wanted; next } inside' \
-    "$package/README.md" | release_and_run
-done
 
 # A program that has to prove its own guards can look an item up by its standing's index.
 release_and_run <<'END'
@@ -63,6 +56,26 @@ fn advise(items: [Item<Int, Int>]) -> List<Standing<Int>> {
 
 fn main() {
   items = [Item { id: 1, low: 4, high: 6 }, Item { id: 2, low: 0, high: 9 }]
+  Console.print("{advise(items).map(it => it.id)}")  // [2, 1]
+}
+END
+
+# A program may claim the whole order of the advice, with scores that have several parts.
+release_and_run <<'END'
+import local/rankbounds { Item, Standing, is_advised_before, rank }
+
+fn advise(items: [Item<Int, List<Text>>]) -> List<Standing<Int>> {
+  claim if succeeds and result.size > 1 { is_advised_before(items, result[0], result[1], 1) }
+
+  rank(items, places: 1).worth_measuring()
+}
+
+fn main() {
+  items: List<Item<Int, List<Text>>> = [
+    Item { id: 1, low: ["m"], high: ["m", "n"] },
+    Item { id: 2, low: [], high: ["z"] },
+  ]
+
   Console.print("{advise(items).map(it => it.id)}")  // [2, 1]
 }
 END
