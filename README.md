@@ -194,4 +194,4 @@ A change has to keep the rules in NOTES.md, and pass `stet prove --thorough` and
 
 Those don't run the two scripts in slow/, which take some minutes to release importers with many types of score. Run both from this folder after any change to the generic code, its claims, meaning/ or proofs/code/. They can fail where the package's own proof passes.
 
-`stet prove --prune` only tries the types of score that are used here, so it can remove steps that only an importer's release needs. It keeps a step that has a comment. Read its diff, and then run slow/.
+`stet prove --prune` only tries the types of score that are used here, so it can remove steps that only an importer's release needs. It keeps a step that has a comment just above it. Read its diff, and then run slow/.

@@ -103,11 +103,16 @@ proof fn pair_is_kept_in_order<Score: Ordered>(
   spec (a, b) = (marks[earlier], marks[later])
   claim is_kept_in_order(a, b, original)
 
+  // These steps shorten the search, for importers with deeply nested scores.
   unfold is_stable_sort(marks, original)
+
+  // The sort is stable, so two scores that aren't in rising order kept their places.
   tied_items_kept_order(marks, original, earlier, later, (x, y) => x.score < y.score)
 
-  // Scores that aren't in rising order are equal, so they kept their places.
+  // Such scores are equal.
   is_better_goes_one_way(a.score, b.score, :lowest)
+
+  // That leaves the two cases of the tie rule.
   prove a.score < b.score or (a.score == b.score and appears_before(original, a, b))
 }
 
@@ -201,8 +206,7 @@ proof fn idle_last_is_turn_order<Id, Score: Ordered>(
     }
   } by {
     // Two items that are both idle, or both not, are still in the order of their bounds.
-    (a, b) = (order[earlier], order[later])
-    prove idle[a] != idle[b] or is_sorted_pair(items, standings, a, b, places, winner)
-    unfold is_sorted_pair(items, standings, a, b, places, winner)
+    prove idle[order[earlier]] != idle[order[later]]
+      or is_sorted_pair(items, standings, order[earlier], order[later], places, winner)
   }
 }

@@ -88,6 +88,8 @@ proof fn neighbors_show_idle<Id, Score: Ordered>(
     == every at in 1..items.size { not bounds.crosses_neighbor(index, at, winner) }
 
   idle_surrounds_nothing(items, bounds, index, winner)
+
+  // No two best bounds tie, so the next one is the nearest.
   sorted_is_strict(bounds.sorted_bests, bounds.bests, winner)
   next_is_nearest(bounds.sorted_bests.marks, bounds.bests, index, bounds.worsts[index], winner)
 

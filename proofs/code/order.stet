@@ -67,8 +67,10 @@ pub proof fn still_beats<Score: Ordered>(
 
   claim not beats(a, i, a, i, winner)
 
-  // The order carries over from `better_a` to `b`, and then to `worse_b`.
+  // The order carries over from `better_a` to `b`.
   is_better_carries_over(better_a, a, b, winner)
+
+  // Then it carries over to `worse_b`.
   is_better_carries_over(better_a, b, worse_b, winner)
 }
 
@@ -103,6 +105,7 @@ proof fn marks_can_be_sorted<Score: Ordered>(marks: [Mark<Score>], winner: Winne
     prove every a in marks {
       every b in marks { not (is_ahead(a, b, winner) and is_ahead(b, a, winner)) }
     } by {
+      // This is for importers with deeply nested scores.
       is_ahead_is_weak_order(a, b, b, winner)
     }
 
@@ -114,6 +117,7 @@ proof fn marks_can_be_sorted<Score: Ordered>(marks: [Mark<Score>], winner: Winne
         }
       }
     } by {
+      // This is for those importers too.
       is_ahead_is_weak_order(a, b, c, winner)
     }
   }

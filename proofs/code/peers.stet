@@ -196,10 +196,13 @@ proof fn true_ranges_follow_bounds<Id, Score: Ordered>(
       if is_wholly_ahead(items, i, j, winner) { a.best < b.best and a.worst < b.worst }
     }
   } by {
-    // The first item is ahead in the second's best case, and in its own worst one.
     cases_are_extremes(items, best_case_for(items, j, winner), winner)
     cases_are_extremes(items, worst_case_for(items, i, winner), winner)
+
+    // The first item is ahead in the second's best case.
     wholly_ahead_ranks_higher(items, best_case_for(items, j, winner), i, j, winner)
+
+    // It's ahead in its own worst case too.
     wholly_ahead_ranks_higher(items, worst_case_for(items, i, winner), i, j, winner)
   }
 }

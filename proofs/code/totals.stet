@@ -21,6 +21,8 @@ proof fn reach_is_best<Id>(
 
   ending = items.map(item => item.low).with_item_at(own.index, own.score)
   counting_gives_rank(ending, lows, sorted, own.index, own, :highest)
+
+  // Only this item takes votes, and its reach is within the pool.
   prove is_ending(items, total, ending)
   prove every scores: List<Int> {
     if is_ending(items, total, scores) { rank_of(scores, own.index) >= rank_of(ending, own.index) }

@@ -91,12 +91,16 @@ proof fn cheapest_first_is_worst<Id>(
     other => ending[other] > ending[index] or (ending[other] == ending[index] and other <= index),
   )
   rank_counts_the_item(ending, index)
+
+  // So this ending reaches the rank.
   prove rank_of(ending, index) == passing.size
 
   prove every scores: List<Int> {
     if is_ending(items, total, scores) { rank_of(scores, index) <= passing.size }
   } by {
     gains_add_up(items, scores, items.size)
+
+    // A worse rank would take an extra rival, which the pool can't pay for.
     rank_counts_the_item(scores, index)
     each_extra_rival_costs_the_price(
       items,

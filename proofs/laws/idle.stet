@@ -202,7 +202,6 @@ proof fn idle_has_wider_range_with_total(
       }
     }
   } by {
-    prove is_outcome(reachable, first) and is_outcome(reachable, second)
     idle_has_wider_rival(reachable, first, second, index, :highest)
     prove every other, standing in standings {
       if is_wider_rival(reachable, first, second, index, other, :highest) {
@@ -330,6 +329,4 @@ proof fn passing_lowers_rank<Score: Ordered>(
       rank_for(first, index, winner) < rank_for(second, index, winner)
     }
   }
-
-  rank_counts_those_ahead(second, index, winner)
 }

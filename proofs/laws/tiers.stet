@@ -76,9 +76,9 @@ proof fn unbroken_tier_has_no_split<Score: Ordered>(
       split_parts_share_no_rank(items, tier, upper, above, below, winner)
     }
 
-    // The first item on the other side would reach no earlier range, and so break the tier.
     side = upper.has(tier[0].index)
     if tier.find_where(member => upper.has(member.index) != side) is some(later) {
+      // The first item on the other side would reach no earlier range, and so break the tier.
       prove every earlier in 0..later {
         not (tier[earlier].best <= tier[later].best <= tier[earlier].worst)
       }
