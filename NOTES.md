@@ -18,7 +18,8 @@ README.md defines the other terms.
 6. I'm only told to measure items that are undecided and not yet exact, and measuring all of those
    exactly settles every verdict.
 7. The advice is always in the order that README.md gives under "The order of the advice", and its
-   first item is never idle. It only compares bounds, so it works for scores that can't be subtracted.
+   first item is never idle. It only compares bounds, so it works for scores that can't be
+   subtracted.
 8. If the high bounds add up to no more than the total, every answer is as it is without a total.
 9. An item given its votes to clinch is certainly in, and given fewer it isn't. They raise its low
    bound, within its reach, and leave the total and all other bounds alone. Where no amount is
